@@ -1,0 +1,29 @@
+// The tables. `stet test` checks every statement in the program against them.
+import server/db
+import server/tables
+
+pub type Migrations {}
+
+// At startup the server runs any of these that it hasn't run before. To change a table, add a step
+// at the end, and never edit one that has run.
+pub Migrations is db.Schema {
+  steps = [
+    // Another app has another id, so neither starts on the other's database.
+    db.app_id("55b0f75743c1d120"),
+    db.step(
+      "create_account",
+      """
+        create table account (
+          id bigserial primary key,
+          name text not null unique,
+          role text not null,
+          token_hash bytea unique);
+        insert into account (name, role) values ('admin', 'admin')
+        """,
+    ),
+    db.step("create_street", "create table street (name text primary key)"),
+  ]
+
+  // These have no owner. The routes say which role may change each.
+  plain = tables.plain(["street"])
+}
