@@ -1,7 +1,8 @@
 // Small random networks, and a plain model of driving to compare the searches with. The model is
 // written from the rules, and calls nothing of the program's.
 import random { Rng }
-import ./driving { Leg, Poles, Span, Turn }
+import ./diversion { Stretch }
+import ./driving { Leg, Span, Turn }
 
 // Spans are 1 to 4 m long, so that batteries often run out exactly and costs often tie.
 pub fn random_spans(edit rng: Rng) -> List<Span> {
@@ -50,4 +51,61 @@ pub fn legs_from(spans: [Span], first: Leg) -> List<Leg> {
   }
 
   legs
+}
+
+// A route that follows the turns, and may use a span more than once.
+pub fn random_route(edit rng: Rng, spans: [Span]) -> List<Stretch> {
+  var route = List<Stretch>(), span = rng.below(spans.size)
+  for at in 0..rng.between(1, 8) {
+    route.push(Stretch { span, stops: List.filled_by(rng.below(3), stop => "{at}.{stop}") })
+    span = (rng.choice(spans[span].turns) else break).to
+  }
+
+  route
+}
+
+pub fn leg_at_start(spans: [Span], route: [Stretch], range_m: Int) -> Leg? {
+  span = route[0].span
+  if spans[span].is_closed { return none }
+  if spans[span].is_live { return Leg { span, poles: :up, battery_m: range_m } }
+  if range_m < spans[span].length_m { return none }
+  Leg { span, poles: :down, battery_m: range_m - spans[span].length_m }
+}
+
+// A bus partway through a trip, and the last stretch of the route that it served.
+data Progress { leg: Leg, served: Int, is_on_route: Bool }
+
+// The least cost of any trip, and the most battery that a trip of that cost has left. It lowers the
+// cost of each state that a bus can be in until none changes.
+pub fn best_score(spans: [Span], route: [Stretch], range_m: Int, stop_worth: Int) -> (Int, Int)? {
+  start = Progress { leg: try leg_at_start(spans, route, range_m), served: 0, is_on_route: true }
+  var costs = Map.of_pairs([(start, 0)]), changed: List<Progress> = [start], done = 0
+  while changed.get(done) is some(state) {
+    done += 1
+    var options = List<(Progress, Int)>()
+    for leg in legs_after(spans, state.leg) {
+      detour = Progress { leg, served: state.served, is_on_route: false }
+      options.push((detour, spans[leg.span].length_m))
+      for at in state.served + 1..route.size {
+        if route[at].span != leg.span { continue }
+        missed = route[state.served + 1..at].sum(stretch => stretch.stops.size)
+        options.push((Progress { leg, served: at, is_on_route: true }, missed * stop_worth))
+      }
+    }
+
+    so_far = costs[state]
+    for (after, extra) in options {
+      if costs.get(after) is some(known) and known <= so_far + extra { continue }
+      costs[after] = so_far + extra
+      changed.push(after)
+    }
+  }
+
+  scores = costs.filter_map((state, cost) => {
+    is_at_end = state.is_on_route and state.served == route.size - 1
+    is_ready = state.leg.poles == :up or not spans[state.leg.span].is_live
+    if is_at_end and is_ready { some((cost, Int(state.leg.battery_m))) } else { none }
+  })
+
+  scores.min_by(((cost, battery_m)) => (cost, -battery_m))
 }

@@ -1,0 +1,180 @@
+// Finds the best trip from a route's first span to its last.
+//
+// A trip costs its meters off the route, plus a price for each stop that it misses. One battery has
+// to last for all of its detours, so the cheapest way to a place isn't always the one to go on
+// from. This is Dijkstra's search, but it also keeps each dearer way that has more battery left.
+import ./driving { Leg, Poles, Range, Span }
+import ./reach { Arrival, Reach }
+
+// A span of a route, and the stops that the route serves along it.
+pub data Stretch { span: Size, stops: List<Text> = [] }
+
+// A leg of a trip, and the stretch of the route that it serves. On a detour it serves none.
+pub data Step { leg: Leg, stretch: Size? }
+
+// How many meters of detour it's worth to serve one more stop.
+pub type StopWorth = Int where 1 <= it <= 100_000
+
+// What all vehicle types share of a search along one route.
+pub type Course {
+  route: List<Stretch>,
+  stops_before: List<Int>,  // For each stretch, and then for the route's end.
+  stretches_on: Map<Size, List<Size>>,  // A route may use a span more than once.
+  next_trouble: List<Size>,  // For each stretch, the first after it that raised poles can't get to.
+  to_end: Reach,
+}
+
+pub fn Course.of(spans: [Span], route: [Stretch]) -> Course {
+  require not route.is_empty()
+
+  var stops_before: List<Int> = [0], stretches_on = Map<Size, List<Size>>()
+  for at, stretch in route {
+    stops_before.push(stops_before[at] + stretch.stops.size)
+    stretches_on.get_or_insert(stretch.span, []).push(at)
+  }
+
+  var next_trouble = List<Size>.filled(route.size, route.size)
+  for at in reverse 1..route.size {
+    is_clear = spans[route[at - 1].span].turns.any(turn => {
+      turn.to == route[at].span and driving.can_take(spans, turn, :up, :up)
+    })
+
+    next_trouble[at - 1] = if is_clear { next_trouble[at] } else { at }
+  }
+
+  last = route[route.size - 1].span
+  goal = Arrival { span: last, poles: poles_at_terminus(spans[last]) }
+  Course { route, stops_before, stretches_on, next_trouble, to_end: Reach.of(spans, [goal]) }
+}
+
+// A trip begins and ends on the wire if there's a live one, so that the next trip can.
+fn poles_at_terminus(span: Span) -> Poles {
+  if span.is_live { :up } else { :down }
+}
+
+// A way that the search has found from the route's start.
+type Way {
+  step: Step,
+  previous: Size?,  // The way that this is one step longer than.
+  cost: Int,
+  next: Size,  // The first stretch that it has neither served nor paid for missing.
+
+  // The first stretch that it's worth making a detour to. A bus with its poles up gets as far as
+  // the next trouble for nothing, so no detour to an earlier stretch can do better. This lets
+  // detours that leave at different places be compared, and so saves a search of the city from
+  // each.
+  rejoins_from: Size,
+}
+
+// Two ways with the same key can go on in the same ways, if their batteries allow.
+type WayKey = (Size, Poles, Size, Bool)
+
+fn Way.key(self) -> WayKey {
+  (@step.leg.span, @step.leg.poles, @next, @step.stretch is none)
+}
+
+// The ways that are still to be followed, cheapest first, and then fullest battery first.
+type Queue { waiting: Heap<(Int, Int, Size)> = Heap(), best_battery: Map<WayKey, Int> = Map() }
+
+// Whether a way that was followed earlier, and so cost no more, had as much battery left.
+fn Queue.has_better(self, way: Way) -> Bool {
+  @best_battery.get(way.key()) is some(best) and best >= way.step.leg.battery_m
+}
+
+fn Queue.push(edit self, way: Way, index: Size) {
+  @waiting.push((way.cost, -way.step.leg.battery_m, index), (a, b) => a < b)
+}
+
+fn Queue.pop(edit self, ways: [Way]) -> Size? {
+  loop {
+    (_, _, index) = try @waiting.pop((a, b) => a < b)
+    if @has_better(ways[index]) { continue }
+    @best_battery[ways[index].key()] = ways[index].step.leg.battery_m
+    return index
+  }
+}
+
+// Returns the cheapest trip, and of those the one with the most battery left, if there's any.
+pub fn Course.best_trip(self, spans: [Span], range_m: Range, stop_worth: StopWorth) -> List<Step>? {
+  first = try driving.first_leg(spans, @route[0].span, :up, range_m)
+  var ways: List<Way> = [@way_on_route(first, 0, none, 0, 1)], queue = Queue {}
+  queue.push(ways[0], 0)
+
+  loop {
+    index = try queue.pop(ways)
+    way = ways[index]
+    last = way.step.leg
+    if way.step.stretch == @route.size - 1 and last.poles == poles_at_terminus(spans[last.span]) {
+      return steps_of(ways, index)
+    }
+
+    for turn in spans[last.span].turns {
+      for poles in Poles.all {
+        leg = driving.next_leg(spans, last, turn, poles) else continue
+        if not @to_end.is_within(leg) { continue }
+        for longer in @ways_on(way, index, leg, spans[leg.span].length_m, stop_worth) {
+          if queue.has_better(longer) { continue }
+          queue.push(longer, ways.size)
+          ways.push(longer)
+        }
+      }
+    }
+  }
+}
+
+// What driving a leg after this way may count as: a stretch of the route, or part of a detour.
+fn Course.ways_on(
+  self,
+  way: Way,
+  index: Size,
+  leg: Leg,
+  length_m: Int,
+  stop_worth: StopWorth,
+) -> List<Way> {
+  var ways = List<Way>()
+  if @stretches_on.get(leg.span) is some(stretches) {
+    for at in stretches {
+      if at != way.next and at < way.rejoins_from { continue }
+      cost = way.cost + stop_worth * @stops_between(way.next, at)
+      ways.push(@way_on_route(leg, at, index, cost, way.rejoins_from))
+    }
+  }
+
+  if way.rejoins_from < @route.size {
+    ways.push(Way {
+      step: Step { leg, stretch: none },
+      previous: index,
+      cost: way.cost + length_m + stop_worth * @stops_between(way.next, way.rejoins_from),
+      next: way.rejoins_from,
+      rejoins_from: way.rejoins_from,
+    })
+  }
+
+  ways
+}
+
+fn Course.way_on_route(
+  self,
+  leg: Leg,
+  at: Size,
+  previous: Size?,
+  cost: Int,
+  rejoined_from: Size,
+) -> Way {
+  rejoins_from = if leg.poles == :up { @next_trouble[at] } else { max(rejoined_from, at + 1) }
+  Way { step: Step { leg, stretch: at }, previous, cost, next: at + 1, rejoins_from }
+}
+
+fn Course.stops_between(self, from: Size, until: Size) -> Int {
+  @stops_before[until] - @stops_before[from]
+}
+
+fn steps_of(ways: [Way], last: Size) -> List<Step> {
+  var steps: List<Step> = [ways[last].step], at = last
+  while ways[at].previous is some(previous) {
+    steps.push(ways[previous].step)
+    at = previous
+  }
+
+  steps.reversed()
+}

@@ -1,0 +1,106 @@
+import random
+import ./driving { Turn }
+import ./model
+
+fn wire(length_m: Int, onward: [Int]) -> Span {
+  Span { length_m, is_live: true, turns: onward.map(to => Turn { to, is_wired: true }) }
+}
+
+fn street(length_m: Int, onward: [Int]) -> Span {
+  Span { ..wire(length_m, onward), is_live: false }
+}
+
+fn closed(onward: [Int]) -> Span { Span { ..wire(100, onward), is_closed: true } }
+fn marked(onward: [Int]) -> Span { Span { ..wire(100, onward), can_raise_poles: true } }
+
+// The spans of the best trip along a route that has one stop on each span.
+fn driven(
+  spans: [Span],
+  route: [Int],
+  range_m: Range,
+  stop_worth: StopWorth = 1_000,
+) -> List<Int>? {
+  course = Course.of(spans, route.map(span => Stretch { span, stops: ["stop {span}"] }))
+  (try course.best_trip(spans, range_m, stop_worth)).map(step => Int(step.leg.span))
+}
+
+test "a bus takes the long wired way round, unless its battery lasts for the short one" {
+  spans = [wire(100, [1, 3, 4]), closed([2]), marked([]), wire(900, [2]), street(300, [2])]
+  expect driven(spans, [0, 1, 2], each(0, 299)) == [0, 3, 2]
+  expect driven(spans, [0, 1, 2], 300) == [0, 4, 2]
+}
+
+test "a battery is saved at the first closure if the second needs it" {
+  spans = [
+    wire(100, [1, 5, 6]),
+    closed([2]),
+    marked([3, 7]),
+    closed([4]),
+    marked([]),
+    wire(900, [2]),
+    street(300, [2]),
+    street(300, [4]),
+  ]
+  expect driven(spans, [0, 1, 2, 3, 4], 599) == [0, 5, 2, 7, 4]
+  expect driven(spans, [0, 1, 2, 3, 4], 600) == [0, 6, 2, 7, 4]
+  expect driven(spans, [0, 1, 2, 3, 4], 299) is none
+}
+
+test "a stop is given up if the way round to it is longer than it's worth" {
+  spans = [
+    wire(100, [1, 4, 5]),
+    closed([2]),
+    wire(100, [3]),
+    wire(100, []),
+    wire(200, [3]),
+    wire(5_000, [2]),
+  ]
+  expect driven(spans, [0, 1, 2, 3], 0, stop_worth: 4_799) == [0, 4, 3]
+  expect driven(spans, [0, 1, 2, 3], 0, stop_worth: 4_801) == [0, 5, 2, 3]
+}
+
+test "a bus goes out of its way to raise its poles before the terminus" {
+  spans = [wire(100, [1]), street(100, [2, 3]), wire(100, []), marked([2])]
+  expect driven(spans, [0, 1, 2], 5_000) == [0, 1, 3, 2]
+}
+
+test "there's no way if either end of the route is closed" {
+  expect driven([closed([1]), wire(100, [])], [0, 1], 5_000) is none
+  expect driven([wire(100, [1]), closed([])], [0, 1], 5_000) is none
+}
+
+test "a trip is one that the model allows, and as good as the model's best" {
+  var rng = random.new(2), detours = 0, refusals = 0
+  for _ in 0..20_000 {
+    spans = model.random_spans(edit rng)
+    route = model.random_route(edit rng, spans)
+    (range_m, stop_worth) = (rng.below(12), rng.between(1, 6))
+    best = model.best_score(spans, route, range_m, stop_worth)
+    trip = Course.of(spans, route).best_trip(spans, range_m, stop_worth) else {
+      expect best is none
+      refusals += 1
+      continue
+    }
+
+    expect model.leg_at_start(spans, route, range_m) == trip[0].leg
+    for at in 1..trip.size {
+      expect model.legs_after(spans, trip[at - 1].leg).has(trip[at].leg)
+    }
+
+    var cost = 0, next = 0
+    for step in trip {
+      if step.stretch is some(at) {
+        expect at >= next and route[at].span == step.leg.span
+        cost += stop_worth * route[next..at].sum(stretch => stretch.stops.size)
+        next = at + 1
+      } else {
+        cost += spans[step.leg.span].length_m
+      }
+    }
+
+    expect next == route.size and best == (cost, trip[trip.size - 1].leg.battery_m)
+    if trip.any(step => step.stretch is none) { detours += 1 }
+  }
+
+  expect detours > 500 and refusals > 500
+}
