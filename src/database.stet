@@ -22,8 +22,24 @@ pub Migrations is db.Schema {
         """,
     ),
     db.step("create_street", "create table street (name text primary key)"),
+    db.step(
+      "create_span",
+      """
+        create table section (name text primary key);
+        create table junction (name text primary key);
+        create table span (
+          name text primary key,
+          street text not null constraint span_street references street,
+          from_junction text not null constraint span_start references junction,
+          to_junction text not null constraint span_end references junction,
+          length_m integer not null check (length_m between 1 and 100000),
+          section text constraint span_section references section,
+          can_raise_poles boolean not null,
+          check (section is not null or not can_raise_poles))
+        """,
+    ),
   ]
 
   // These have no owner. The routes say which role may change each.
-  plain = tables.plain(["street"])
+  plain = tables.plain(["street", "section", "junction", "span"])
 }

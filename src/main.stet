@@ -12,6 +12,7 @@ import ./access { Role }
 import ./accounts
 import ./database
 import ./network
+import ./refusals
 
 fn add_routes(edit router: http.Router<Text>) {
   // Records are saved and removed by name, so a write that's sent twice does no harm.
@@ -52,7 +53,7 @@ fn main() {
         port,
         http_config,
         request => access.sign_in(request, admin_token),
-        http.json_errors,
+        refusals.respond,
         add_routes,
       )
     }

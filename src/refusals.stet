@@ -1,0 +1,22 @@
+// The database's foreign keys keep the records consistent. This tells a caller which one they
+// broke.
+import error
+import server/http
+
+pub fn respond(request: http.Request, failure: error.Error) -> http.Response {
+  :foreign_key(key) = failure.cause else return http.json_errors(request, failure)
+  refusal = if request.method == "DELETE" {
+    error.conflict("Another record still refers to this one.", code: "in_use")
+  } else {
+    error.conflict(explain(key), code: "inconsistent")
+  }
+
+  http.json_errors(request, refusal)
+}
+
+table explain(key: Str) -> error.Sentence {
+  "span_street"              => "The span's street isn't recorded."
+  "span_section"             => "The span's power section isn't recorded."
+  "span_start" or "span_end" => "A junction at one end of the span isn't recorded."
+  else                       => "This doesn't fit the other records."
+}
