@@ -38,8 +38,25 @@ pub Migrations is db.Schema {
           check (section is not null or not can_raise_poles))
         """,
     ),
+    db.step(
+      "create_connection",
+      """
+        alter table span add unique (name, from_junction), add unique (name, to_junction);
+        create table connection (
+          junction text not null,
+          from_span text not null,
+          to_span text not null,
+          is_wired boolean not null,
+          primary key (from_span, to_span),
+          constraint connection_from foreign key (from_span, junction)
+            references span (name, to_junction),
+          constraint connection_to foreign key (to_span, junction)
+            references span (name, from_junction));
+        create index on connection (to_span)
+        """,
+    ),
   ]
 
   // These have no owner. The routes say which role may change each.
-  plain = tables.plain(["street", "section", "junction", "span"])
+  plain = tables.plain(["street", "section", "junction", "span", "connection"])
 }

@@ -9,6 +9,7 @@ import server/verbs { Verbs }
 import ./access { Dispatcher, Engineer }
 import ./driving { Length }
 import ./names { Name }
+import ./refusals
 
 pub fn add_routes(edit router: http.Router<Text>) {
   router.read("GET /streets", list_streets)
@@ -23,6 +24,9 @@ pub fn add_routes(edit router: http.Router<Text>) {
   router.query("GET /spans", list_spans)
   router.change("PUT /spans/:name", put_span)
   router.change("DELETE /spans/:name", delete_span)
+  router.query("GET /connections", list_connections)
+  router.change("PUT /connections/:from_span/:to_span", put_connection)
+  router.change("DELETE /connections/:from_span/:to_span", delete_connection)
 }
 
 // ## Streets, power sections and junctions
@@ -101,4 +105,38 @@ fn put_span(_: Engineer, edit tx: Tx, name: Name, span: SpanFields) {
 
 fn delete_span(_: Engineer, edit tx: Tx, name: Name) {
   tx.must_change("delete from span where name = {name}")
+}
+
+// ## Connections
+
+// A turn that a bus may take at a junction. Where it isn't wired, the road allows it but the
+// overhead has no switch for it.
+pub data Connection is Json, Row { junction: Name, from_span: Name, to_span: Name, is_wired: Bool }
+data ConnectionFields is Json { is_wired: Bool }
+
+pub fn connections(edit tx: Tx) -> List<Connection> {
+  tx.all<Connection>("select * from connection order by from_span, to_span")
+}
+
+fn list_connections(_: Dispatcher, edit tx: Tx) -> List<Connection> { connections(edit tx) }
+
+fn put_connection(
+  _: Engineer,
+  edit tx: Tx,
+  from_span: Name,
+  to_span: Name,
+  turn: ConnectionFields,
+) {
+  junction = tx.one<Text>("select to_junction from span where name = {from_span}")
+    else fail error.conflict("{refusals.spans_must_meet}", code: "inconsistent")
+
+  tx.execute("""
+    insert into connection (junction, from_span, to_span, is_wired)
+    values ({junction}, {from_span}, {to_span}, {turn.is_wired})
+    on conflict (from_span, to_span) do update set is_wired = excluded.is_wired
+    """)
+}
+
+fn delete_connection(_: Engineer, edit tx: Tx, from_span: Name, to_span: Name) {
+  tx.must_change("delete from connection where from_span = {from_span} and to_span = {to_span}")
 }

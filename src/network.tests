@@ -1,4 +1,5 @@
 import keys
+import tasks
 import server/scenarios { TestClient }
 import ./scenes { add_account, with_server }
 
@@ -64,5 +65,51 @@ test "a name can't be removed while a span uses it" {
     for path in paths { expect eva.delete(path).text_at("code") == "in_use" }
     expect eva.delete("/spans/ab").status() == 204
     for path in paths { expect eva.delete(path).status() == 204 }
+  })
+}
+
+fn span_between(from: Str, to: Str) -> Text {
+  `{"street":"Husova","from_junction":"FROM","to_junction":"TO","length_m":400}`
+    .replace("FROM", from)
+    .replace("TO", to)
+}
+
+test "a connection joins two spans that meet, and keeps them meeting" {
+  with_server(() => {
+    eva = engineer_with_names()
+    expect eva.put("/spans/ab", span_between("A", "B")).status() == 204
+    expect eva.put("/spans/ba", span_between("B", "A")).status() == 204
+    for pair in ["ab/ab", "ab/typo", "typo/ab"] {
+      reply = eva.put("/connections/{pair}", `{"is_wired":true}`)
+      expect reply.status() == 409 and reply.text_at("error").contains("where the second starts")
+    }
+
+    expect eva.put("/connections/ab/ba", "\{}").status() == 400
+    expect eva.put("/connections/ab/ba", `{"is_wired":true}`).status() == 204
+    expect eva.put("/connections/ab/ba", `{"is_wired":false}`).status() == 204
+    expect eva.get("/connections").body
+      == `[{"junction":"B","from_span":"ab","to_span":"ba","is_wired":false}]`
+
+    for name in ["ab", "ba"] {
+      expect eva.put("/spans/{name}", span_between("A", "A")).status() == 409
+      expect eva.delete("/spans/{name}").status() == 409
+    }
+
+    expect eva.delete("/connections/ab/ba").status() == 204
+    expect eva.put("/spans/ab", span_between("A", "A")).status() == 204
+  })
+}
+
+test "a span can't be turned round while another engineer connects it" {
+  with_server(() => {
+    (eva, ota) = (engineer_with_names(), add_account("ota", "engineer"))
+    _ = eva.put("/spans/ab", span_between("A", "B"))
+    _ = eva.put("/spans/ba", span_between("B", "A"))
+    statuses = tasks.map_index(2, who => match who {
+      0 => eva.put("/connections/ab/ba", `{"is_wired":true}`).status()
+      else => ota.put("/spans/ab", span_between("B", "A")).status()
+    })
+
+    expect statuses.sorted() == [204, 409]
   })
 }

@@ -8,15 +8,19 @@ pub fn respond(request: http.Request, failure: error.Error) -> http.Response {
   refusal = if request.method == "DELETE" {
     error.conflict("Another record still refers to this one.", code: "in_use")
   } else {
-    error.conflict(explain(key), code: "inconsistent")
+    error.conflict("{explain(key)}", code: "inconsistent")
   }
 
   http.json_errors(request, refusal)
 }
 
-table explain(key: Str) -> error.Sentence {
-  "span_street"              => "The span's street isn't recorded."
-  "span_section"             => "The span's power section isn't recorded."
-  "span_start" or "span_end" => "A junction at one end of the span isn't recorded."
-  else                       => "This doesn't fit the other records."
+pub const spans_must_meet: Literal =
+  "A connection needs two recorded spans, and the first has to end where the second starts."
+
+table explain(key: Str) -> Literal {
+  "span_street"                        => "The span's street isn't recorded."
+  "span_section"                       => "The span's power section isn't recorded."
+  "span_start" or "span_end"           => "A junction at one end of the span isn't recorded."
+  "connection_from" or "connection_to" => spans_must_meet
+  else                                 => "This doesn't fit the other records."
 }
