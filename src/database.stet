@@ -55,8 +55,24 @@ pub Migrations is db.Schema {
         create index on connection (to_span)
         """,
     ),
+    db.step(
+      "create_route",
+      """
+        create table route (name text primary key);
+        create table stretch (
+          route text not null references route on delete cascade,
+          position integer not null,
+          previous_span text,
+          span text not null constraint stretch_span references span,
+          stops text[] not null,
+          primary key (route, position),
+          check ((position = 0) = (previous_span is null)),
+          constraint stretch_connection foreign key (previous_span, span) references connection);
+        create index on stretch (span)
+        """,
+    ),
   ]
 
   // These have no owner. The routes say which role may change each.
-  plain = tables.plain(["street", "section", "junction", "span", "connection"])
+  plain = tables.plain(["street", "section", "junction", "span", "connection", "route", "stretch"])
 }

@@ -22,5 +22,7 @@ table explain(key: Str) -> Literal {
   "span_section"                       => "The span's power section isn't recorded."
   "span_start" or "span_end"           => "A junction at one end of the span isn't recorded."
   "connection_from" or "connection_to" => spans_must_meet
+  "stretch_span"                       => "One of the route's spans isn't recorded."
+  "stretch_connection"                 => "Each of a route's spans needs a connection to the next."
   else                                 => "This doesn't fit the other records."
 }
