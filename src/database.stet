@@ -71,8 +71,31 @@ pub Migrations is db.Schema {
         create index on stretch (span)
         """,
     ),
+    db.step(
+      "create_fleet",
+      """
+        create table vehicle_type (
+          name text primary key,
+          battery_range_m integer not null check (battery_range_m between 0 and 1000000));
+        create table depot (
+          name text primary key,
+          junction text not null constraint depot_junction references junction);
+        create table vehicle (
+          name text primary key,
+          vehicle_type text not null constraint vehicle_of_type references vehicle_type,
+          depot text not null constraint vehicle_depot references depot);
+        create table vehicle_position (
+          vehicle text primary key references vehicle on delete cascade,
+          span text not null constraint position_span references span,
+          poles text not null check (poles in ('up', 'down')),
+          battery_m integer not null check (battery_m between 0 and 1000000))
+        """,
+    ),
   ]
 
   // These have no owner. The routes say which role may change each.
-  plain = tables.plain(["street", "section", "junction", "span", "connection", "route", "stretch"])
+  plain = tables.plain([
+    "street", "section", "junction", "span", "connection", "route", "stretch", "vehicle_type",
+    "depot", "vehicle", "vehicle_position",
+  ])
 }

@@ -2,11 +2,15 @@
 //
 // A bus drives each span with its poles either up or down. With them down it runs on its battery,
 // which pays a meter of range for each meter and is never recharged.
+import json { Json }
+import sql { Row }
 
 pub type Length = Int where 1 <= it <= 100_000
 pub type Range = Int where 0 <= it <= 1_000_000
 
 pub type Poles = up | down
+pub Poles is Json
+pub Poles is Row
 
 // A way from the end of one span to the start of another. Poles can only follow one that's wired.
 pub data Turn { to: Size, is_wired: Bool }

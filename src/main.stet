@@ -12,6 +12,7 @@ import ./access { Role }
 import ./accounts
 import ./bus_routes
 import ./database
+import ./fleet
 import ./network
 import ./refusals
 
@@ -22,6 +23,7 @@ fn add_routes(edit router: http.Router<Text>) {
   accounts.add_routes(edit router)
   network.add_routes(edit router)
   bus_routes.add_routes(edit router)
+  fleet.add_routes(edit router)
   router.health("/healthz", () => true)
 }
 

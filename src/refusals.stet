@@ -24,5 +24,9 @@ table explain(key: Str) -> Literal {
   "connection_from" or "connection_to" => spans_must_meet
   "stretch_span"                       => "One of the route's spans isn't recorded."
   "stretch_connection"                 => "Each of a route's spans needs a connection to the next."
+  "depot_junction"                     => "The depot's junction isn't recorded."
+  "vehicle_of_type"                    => "The vehicle's type isn't recorded."
+  "vehicle_depot"                      => "The vehicle's depot isn't recorded."
+  "position_span"                      => "That span isn't recorded."
   else                                 => "This doesn't fit the other records."
 }

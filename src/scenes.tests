@@ -88,3 +88,16 @@ pub fn add_town() -> TestClient {
   save(eva, "/routes/32", route_32)
   eva
 }
+
+// Adds a depot at y, with the wire-only bus 3001 and the battery bus 3601.
+pub fn add_fleet(engineer: TestClient) {
+  save(engineer, "/vehicle-types/14Tr", `{"battery_range_m":0}`)
+  save(engineer, "/vehicle-types/32Tr", `{"battery_range_m":1000}`)
+  save(engineer, "/depots/Komin", `{"junction":"y"}`)
+  save(engineer, "/vehicles/3001", `{"vehicle_type":"14Tr","depot":"Komin"}`)
+  save(engineer, "/vehicles/3601", `{"vehicle_type":"32Tr","depot":"Komin"}`)
+}
+
+pub fn position(span: Str, poles: Str, battery_m: Int) -> Text {
+  json.object().text("span", span).text("poles", poles).int("battery_m", battery_m).finish()
+}
