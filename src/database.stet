@@ -91,11 +91,23 @@ pub Migrations is db.Schema {
           battery_m integer not null check (battery_m between 0 and 1000000))
         """,
     ),
+    db.step(
+      "create_disruption",
+      """
+        create table disruption (
+          name text not null,
+          street text constraint disruption_street references street,
+          span text constraint disruption_span references span,
+          section text constraint disruption_section references section,
+          check (num_nonnulls(street, span, section) = 1));
+        create index on disruption (name)
+        """,
+    ),
   ]
 
   // These have no owner. The routes say which role may change each.
   plain = tables.plain([
     "street", "section", "junction", "span", "connection", "route", "stretch", "vehicle_type",
-    "depot", "vehicle", "vehicle_position",
+    "depot", "vehicle", "vehicle_position", "disruption",
   ])
 }

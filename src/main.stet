@@ -12,6 +12,7 @@ import ./access { Role }
 import ./accounts
 import ./bus_routes
 import ./database
+import ./disruptions
 import ./fleet
 import ./network
 import ./refusals
@@ -24,6 +25,7 @@ fn add_routes(edit router: http.Router<Text>) {
   network.add_routes(edit router)
   bus_routes.add_routes(edit router)
   fleet.add_routes(edit router)
+  disruptions.add_routes(edit router)
   router.health("/healthz", () => true)
 }
 

@@ -28,5 +28,8 @@ table explain(key: Str) -> Literal {
   "vehicle_of_type"                    => "The vehicle's type isn't recorded."
   "vehicle_depot"                      => "The vehicle's depot isn't recorded."
   "position_span"                      => "That span isn't recorded."
+  "disruption_street"                  => "One of the closed streets isn't recorded."
+  "disruption_span"                    => "One of the closed spans isn't recorded."
+  "disruption_section"                 => "One of the dead sections isn't recorded."
   else                                 => "This doesn't fit the other records."
 }

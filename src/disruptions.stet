@@ -1,0 +1,62 @@
+// The closures and power shutdowns that are in force. Each lasts until a dispatcher removes it.
+import error
+import format
+import json { Json }
+import sql { Row }
+import server/db { Tx }
+import server/http
+import server/verbs { Verbs }
+import ./access { Dispatcher }
+import ./names { Name }
+
+pub fn add_routes(edit router: http.Router<Text>) {
+  router.query("GET /disruptions", list_disruptions)
+  router.change("PUT /disruptions/:name", put_disruption)
+  router.change("DELETE /disruptions/:name", delete_disruption)
+}
+
+// What's out of use. A closed street closes all of its spans, including any recorded later.
+pub data Outage is Json {
+  closed_streets: List<Name> = [],
+  closed_spans: List<Name> = [],
+  dead_sections: List<Name> = [],
+}
+
+data Disruption is Json { name: Name, outage: format.Flat<Outage> }
+
+// A row for each thing that a disruption puts out of use, so that each has a foreign key.
+data Target is Row { name: Name, street: Name? = none, span: Name? = none, section: Name? = none }
+
+fn targets(edit tx: Tx) -> List<Target> {
+  tx.all<Target>("select * from disruption order by name, street, span, section")
+}
+
+fn Outage.of(targets: [Target]) -> Outage {
+  Outage {
+    closed_streets: targets.filter_map(target => target.street),
+    closed_spans: targets.filter_map(target => target.span),
+    dead_sections: targets.filter_map(target => target.section),
+  }
+}
+
+fn list_disruptions(_: Dispatcher, edit tx: Tx) -> List<Disruption> {
+  targets(edit tx).group_by(target => target.name).map((name, its_targets) => {
+    Disruption { name, outage: format.Flat(Outage.of(its_targets)) }
+  })
+}
+
+fn put_disruption(_: Dispatcher, edit tx: Tx, name: Name, outage: Outage) {
+  rows = outage.closed_streets.map(street => Target { name, street })
+    + outage.closed_spans.map(span => Target { name, span })
+    + outage.dead_sections.map(section => Target { name, section })
+  if rows.is_empty() {
+    fail error.bad_request("Name a street, a span or a power section.")
+  }
+
+  tx.execute("delete from disruption where name = {name}")
+  _ = tx.insert_all_into("disruption", rows)
+}
+
+fn delete_disruption(_: Dispatcher, edit tx: Tx, name: Name) {
+  tx.must_change("delete from disruption where name = {name}")
+}
