@@ -39,6 +39,8 @@ fn Outage.of(targets: [Target]) -> Outage {
   }
 }
 
+pub fn in_force(edit tx: Tx) -> Outage { Outage.of(targets(edit tx)) }
+
 fn list_disruptions(_: Dispatcher, edit tx: Tx) -> List<Disruption> {
   targets(edit tx).group_by(target => target.name).map((name, its_targets) => {
     Disruption { name, outage: format.Flat(Outage.of(its_targets)) }

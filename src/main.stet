@@ -12,6 +12,7 @@ import ./access { Role }
 import ./accounts
 import ./bus_routes
 import ./database
+import ./desk
 import ./disruptions
 import ./fleet
 import ./network
@@ -26,6 +27,7 @@ fn add_routes(edit router: http.Router<Text>) {
   bus_routes.add_routes(edit router)
   fleet.add_routes(edit router)
   disruptions.add_routes(edit router)
+  desk.add_routes(edit router)
   router.health("/healthz", () => true)
 }
 

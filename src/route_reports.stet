@@ -1,0 +1,85 @@
+// What an outage does to a route, for each vehicle type, in the dispatcher's terms.
+import json { Json }
+import ./bus_routes { Route }
+import ./diversion { Course, Step, StopWorth, Stretch }
+import ./driving { Poles }
+import ./fleet { VehicleType }
+import ./names { Name }
+import ./wires { Wires }
+
+pub data RouteReport is Json {
+  route: Name,
+  disrupted_spans: List<Name>,
+  vehicle_types: List<Advice>,
+}
+
+// There's a trip unless there's no way.
+pub data Advice is Json { vehicle_type: Name, outcome: Outcome, trip: Trip? }
+pub type Outcome = keeps_route | diverted | no_way
+
+// `added_m` is negative if the trip is shorter than the route.
+pub data Trip is Json { missed_stops: List<Text>, added_m: Int, legs: List<Leg> }
+
+pub data Leg is Json {
+  span: Name,
+  street: Name,
+  is_detour: Bool,
+  poles: Poles,
+  battery_left_m: Int,
+}
+
+// Returns none for a route that the outage doesn't touch.
+pub fn report(
+  wires: Wires,
+  route: Route,
+  types: [VehicleType],
+  stop_worth: StopWorth,
+) -> RouteReport? {
+  disrupted_spans =
+    route.path.map(stretch => stretch.span).filter(span => wires.is_disrupted(wires.index_of(span)))
+  if disrupted_spans.is_empty() { return none }
+
+  path = route.path.map(stretch => Stretch {
+    span: wires.index_of(stretch.span),
+    stops: stretch.stops.map(stop => Text(stop)),
+  })
+
+  course = Course.of(wires.spans, path)
+  vehicle_types = types.map(vehicle_type => {
+    steps = course.best_trip(wires.spans, vehicle_type.battery_range_m, stop_worth)
+      else return Advice { vehicle_type: vehicle_type.name, outcome: :no_way, trip: none }
+
+    keeps_route = steps.size == path.size and steps.all(step => step.stretch is not none)
+    Advice {
+      vehicle_type: vehicle_type.name,
+      outcome: if keeps_route { :keeps_route } else { :diverted },
+      trip: describe(wires, path, steps),
+    }
+  })
+
+  RouteReport { route: route.name, disrupted_spans, vehicle_types }
+}
+
+fn describe(wires: Wires, path: [Stretch], steps: [Step]) -> Trip {
+  driven_m = steps.sum(step => wires.spans[step.leg.span].length_m)
+  route_m = path.sum(stretch => wires.spans[stretch.span].length_m)
+  legs = steps.map(step => Leg {
+    span: wires.records[step.leg.span].name,
+    street: wires.records[step.leg.span].fields.value.street,
+    is_detour: step.stretch is none,
+    poles: step.leg.poles,
+    battery_left_m: step.leg.battery_m,
+  })
+
+  Trip { missed_stops: missed_stops(path, steps), added_m: driven_m - route_m, legs }
+}
+
+fn missed_stops(path: [Stretch], steps: [Step]) -> List<Text> {
+  served = Set.of(steps.filter_map(step => step.stretch))
+  var missed = List<Text>()
+  for at, stretch in path {
+    if not served.has(at) { missed.extend(stretch.stops) }
+  }
+
+  missed
+}
