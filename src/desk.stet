@@ -6,9 +6,10 @@ import server/http
 import server/verbs { Verbs }
 import ./access { Dispatcher }
 import ./bus_routes { Route }
+import ./cut_off { CutOff }
 import ./disruptions { Outage }
 import ./diversion { StopWorth }
-import ./fleet { VehicleType }
+import ./fleet { VehicleOut, VehicleType }
 import ./network { Connection }
 import ./route_reports { RouteReport }
 import ./wires { Wires }
@@ -19,13 +20,14 @@ pub fn add_routes(edit router: http.Router<Text>) {
 
 data Preferences is http.Query { stop_worth_m: StopWorth = 1_000 }
 
-data Report is Json { routes: List<RouteReport> }
+data Report is Json { routes: List<RouteReport>, cut_off: List<CutOff> }
 
 data Records {
   spans: List<network.Span>,
   connections: List<Connection>,
   routes: List<Route>,
   vehicle_types: List<VehicleType>,
+  vehicles_out: List<VehicleOut>,
   outage: Outage,
 }
 
@@ -35,6 +37,7 @@ fn Records.load(edit tx: Tx) -> Records {
     connections: network.connections(edit tx),
     routes: bus_routes.routes(edit tx),
     vehicle_types: fleet.vehicle_types(edit tx),
+    vehicles_out: fleet.vehicles_out(edit tx),
     outage: disruptions.in_force(edit tx),
   }
 }
@@ -45,6 +48,7 @@ fn Records.report(self, stop_worth: StopWorth) -> Report {
     routes: @routes.filter_map(
       route => route_reports.report(today, route, @vehicle_types, stop_worth)
     ),
+    cut_off: cut_off.vehicles(today, @vehicles_out),
   }
 }
 

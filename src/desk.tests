@@ -1,6 +1,6 @@
 import keys
 import server/scenarios { Reply, TestClient }
-import ./scenes { add_fleet, add_town, save, with_server }
+import ./scenes { add_fleet, add_town, position, save, with_server }
 
 with scenarios
 with keys.Keys, KeyChecks = scenes.fake_keys()
@@ -106,5 +106,68 @@ test "the dispatcher says how far it's worth going for a stop" {
     expect advice(eva.get("/diversions?stop_worth_m=499"))[0]
       == "14Tr diverted: ab bc cd, -700 m, missing [Kopec]"
     expect eva.get("/diversions?stop_worth_m=0").status() == 400
+  })
+}
+
+fn cut_off(reply: Reply) -> List<Text> {
+  json.decode<Report>(reply.body).cut_off.map(entry => "{entry.vehicle}")
+}
+
+test "a shutdown cuts off the buses that can't cross it" {
+  with_town(eva => {
+    save(eva, "/positions/3001", position("ab", "up", 0))
+    save(eva, "/positions/3601", position("ab", "up", 100))
+    expect cut_off(eva.get("/diversions")).is_empty()
+
+    // No route uses the way into the depot.
+    save(eva, "/disruptions/power", `{"dead_sections":["Yard"]}`)
+    expect eva.get("/diversions").body
+      == `{"routes":[],"cut_off":[{"vehicle":"3001","depot":"Komin","span":"ab"}]}`
+
+    save(eva, "/positions/3601", position("ab", "up", 99))
+    expect cut_off(eva.get("/diversions")) == ["3001", "3601"]
+    _ = eva.delete("/positions/3001")
+    expect cut_off(eva.get("/diversions")) == ["3601"]
+  })
+}
+
+test "a bus on a closed span is cut off, and so is a wire-only bus on a dead one" {
+  with_town(eva => {
+    save(eva, "/positions/3001", position("bc", "up", 0))
+    save(eva, "/positions/3601", position("bc", "up", 400))
+    save(eva, "/disruptions/works", `{"dead_sections":["Center"]}`)
+    expect cut_off(eva.get("/diversions")) == ["3001"]
+    save(eva, "/disruptions/works", `{"closed_streets":["Husova"]}`)
+    expect cut_off(eva.get("/diversions")) == ["3001", "3601"]
+  })
+}
+
+test "a bus with its poles down needs the battery to reach a marked place or the depot" {
+  with_town(eva => {
+    save(eva, "/positions/3601", position("ab", "down", 700))
+    expect cut_off(eva.get("/diversions")).is_empty()
+    save(eva, "/positions/3601", position("ab", "down", 699))
+    expect cut_off(eva.get("/diversions")) == ["3601"]
+  })
+}
+
+test "each bus has to reach its own depot" {
+  with_town(eva => {
+    save(eva, "/depots/Slatina", `{"junction":"e"}`)
+    save(eva, "/vehicles/3001", `{"vehicle_type":"14Tr","depot":"Slatina"}`)
+    for vehicle in ["3001", "3601"] { save(eva, "/positions/{vehicle}", position("ab", "up", 0)) }
+    save(eva, "/disruptions/works", `{"closed_spans":["be"]}`)
+    expect cut_off(eva.get("/diversions")) == ["3001"]
+    save(eva, "/disruptions/works", `{"closed_spans":["dy"]}`)
+    expect cut_off(eva.get("/diversions")) == ["3601"]
+  })
+}
+
+test "an old report doesn't lend a battery to a bus whose type now has none" {
+  with_town(eva => {
+    save(eva, "/positions/3601", position("ab", "up", 1_000))
+    save(eva, "/disruptions/power", `{"dead_sections":["Yard"]}`)
+    save(eva, "/vehicles/3601", `{"vehicle_type":"14Tr","depot":"Komin"}`)
+    expect cut_off(eva.get("/diversions")) == ["3601"]
   })
 }

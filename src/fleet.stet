@@ -94,6 +94,26 @@ fn delete_vehicle(_: Engineer, edit tx: Tx, name: Name) {
 pub data Position is Json, Row { span: Name, poles: Poles, battery_m: Range }
 data VehiclePosition is Json, Row { vehicle: Name, position: format.Flat<Position> }
 
+// A vehicle that has a position, and what decides whether it can get home from there.
+pub data VehicleOut is Row {
+  name: Name,
+  battery_range_m: Range,
+  depot: Name,
+  depot_junction: Name,
+  position: Position,
+}
+
+pub fn vehicles_out(edit tx: Tx) -> List<VehicleOut> {
+  tx.all<VehicleOut>("""
+    select vehicle.name, battery_range_m, vehicle.depot, depot.junction as depot_junction,
+      span, poles, battery_m
+    from vehicle_position
+      join vehicle on vehicle.name = vehicle_position.vehicle
+      join vehicle_type on vehicle_type.name = vehicle.vehicle_type
+      join depot on depot.name = vehicle.depot
+    """)
+}
+
 fn list_positions(_: Dispatcher) -> List<VehiclePosition> {
   db.all<VehiclePosition>("select * from vehicle_position order by vehicle")
 }
