@@ -16,6 +16,7 @@ import ./wires { Wires }
 
 pub fn add_routes(edit router: http.Router<Text>) {
   router.read("GET /diversions", show_diversions)
+  router.read("POST /diversions/preview", preview)
 }
 
 data Preferences is http.Query { stop_worth_m: StopWorth = 1_000 }
@@ -55,5 +56,21 @@ fn Records.report(self, stop_worth: StopWorth) -> Report {
 // The search runs after the snapshot has ended, so that it holds neither a connection nor the core.
 fn show_diversions(_: Dispatcher, request: http.Request, preferences: Preferences) -> Report {
   records = db.snapshot(tx => Records.load(edit tx))
+  request.compute(() => records.report(preferences.stop_worth_m))
+}
+
+// Answers as if this outage were in force as well as the others.
+fn preview(
+  _: Dispatcher,
+  request: http.Request,
+  preferences: Preferences,
+  planned: Outage,
+) -> Report {
+  var records = db.snapshot(tx => {
+    planned.check_names(edit tx)
+    Records.load(edit tx)
+  })
+
+  records.outage.add(planned)
   request.compute(() => records.report(preferences.stop_worth_m))
 }

@@ -1,6 +1,7 @@
 import keys
+import tasks
 import server/scenarios { Reply, TestClient }
-import ./scenes { add_fleet, add_town, position, save, with_server }
+import ./scenes { add_account, add_fleet, add_town, position, save, with_server }
 
 with scenarios
 with keys.Keys, KeyChecks = scenes.fake_keys()
@@ -169,5 +170,52 @@ test "an old report doesn't lend a battery to a bus whose type now has none" {
     save(eva, "/disruptions/power", `{"dead_sections":["Yard"]}`)
     save(eva, "/vehicles/3601", `{"vehicle_type":"14Tr","depot":"Komin"}`)
     expect cut_off(eva.get("/diversions")) == ["3601"]
+  })
+}
+
+test "a preview adds to the disruptions in force, and saves nothing" {
+  with_town(eva => {
+    save(eva, "/disruptions/market", `{"closed_streets":["Pekarska"]}`)
+    save(eva, "/positions/3001", position("ab", "up", 0))
+    planned = `{"closed_streets":["Husova"],"closed_spans":["dy"],"dead_sections":["East"]}`
+    before = eva.get("/diversions").body
+    previewed = eva.post("/diversions/preview", planned)
+    expect advice(previewed)
+      == ["14Tr no_way", "32Tr diverted: ab be ec cd(700), 700 m, missing [Divadlo, Škola]"]
+    expect cut_off(previewed) == ["3001"] and eva.get("/diversions").body == before
+
+    save(eva, "/disruptions/works", planned)
+    expect eva.get("/diversions").body == previewed.body
+  })
+}
+
+test "a preview of something misspelled is refused, since it would look harmless" {
+  with_town(eva => {
+    for (body, status) in [
+      (`{"closed_street":["Husova"]}`, 400),
+      (`{"closed_streets":["Husova","Husová"]}`, 409),
+      (`{"closed_spans":["Husova"]}`, 409),
+      (`{"dead_sections":["Husova"]}`, 409),
+    ] {
+      expect eva.post("/diversions/preview", body).status() == status
+    }
+  })
+}
+
+test "a report that races a change sees all of it or none" {
+  with_town(eva => {
+    dan = add_account("dan", "dispatcher")
+    save(dan, "/disruptions/works", `{"closed_streets":["Husova"]}`)
+    before = dan.get("/diversions").body
+    bodies = tasks.map_index(4, who => {
+      if who == 1 {
+        save(eva, "/disruptions/works", `{"dead_sections":["Center"]}`)
+      }
+
+      dan.get("/diversions").body
+    })
+
+    after = dan.get("/diversions").body
+    expect before != after and bodies.all(body => body == before or body == after)
   })
 }

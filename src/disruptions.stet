@@ -8,6 +8,7 @@ import server/http
 import server/verbs { Verbs }
 import ./access { Dispatcher }
 import ./names { Name }
+import ./refusals
 
 pub fn add_routes(edit router: http.Router<Text>) {
   router.query("GET /disruptions", list_disruptions)
@@ -20,6 +21,22 @@ pub data Outage is Json {
   closed_streets: List<Name> = [],
   closed_spans: List<Name> = [],
   dead_sections: List<Name> = [],
+}
+
+pub fn Outage.add(edit self, other: Outage) {
+  @closed_streets.extend(other.closed_streets)
+  @closed_spans.extend(other.closed_spans)
+  @dead_sections.extend(other.dead_sections)
+}
+
+// Refuses an outage that isn't being saved, wherever the foreign keys would refuse one that is.
+pub fn Outage.check_names(self, edit tx: Tx) {
+  streets = tx.all<Name>("select name from street where name = any({@closed_streets})")
+  spans = tx.all<Name>("select name from span where name = any({@closed_spans})")
+  sections = tx.all<Name>("select name from section where name = any({@dead_sections})")
+  if Set.of(streets) != Set.of(@closed_streets) { fail refusals.inconsistent("disruption_street") }
+  if Set.of(spans) != Set.of(@closed_spans) { fail refusals.inconsistent("disruption_span") }
+  if Set.of(sections) != Set.of(@dead_sections) { fail refusals.inconsistent("disruption_section") }
 }
 
 data Disruption is Json { name: Name, outage: format.Flat<Outage> }

@@ -128,7 +128,7 @@ fn put_connection(
   turn: ConnectionFields,
 ) {
   junction = tx.one<Text>("select to_junction from span where name = {from_span}")
-    else fail error.conflict("{refusals.spans_must_meet}", code: "inconsistent")
+    else fail refusals.inconsistent("connection_from")
 
   tx.execute("""
     insert into connection (junction, from_span, to_span, is_wired)

@@ -8,20 +8,22 @@ pub fn respond(request: http.Request, failure: error.Error) -> http.Response {
   refusal = if request.method == "DELETE" {
     error.conflict("Another record still refers to this one.", code: "in_use")
   } else {
-    error.conflict("{explain(key)}", code: "inconsistent")
+    inconsistent(key)
   }
 
   http.json_errors(request, refusal)
 }
 
-pub const spans_must_meet: Literal =
-  "A connection needs two recorded spans, and the first has to end where the second starts."
+// The refusal of a record that breaks the foreign key with this name.
+pub fn inconsistent(key: Str) -> error.Error {
+  error.conflict("{explain(key)}", code: "inconsistent")
+}
 
 table explain(key: Str) -> Literal {
   "span_street"                        => "The span's street isn't recorded."
   "span_section"                       => "The span's power section isn't recorded."
   "span_start" or "span_end"           => "A junction at one end of the span isn't recorded."
-  "connection_from" or "connection_to" => spans_must_meet
+  "connection_from" or "connection_to" => "The first span has to end where the second starts."
   "stretch_span"                       => "One of the route's spans isn't recorded."
   "stretch_connection"                 => "Each of a route's spans needs a connection to the next."
   "depot_junction"                     => "The depot's junction isn't recorded."
