@@ -1,4 +1,4 @@
-// Admins add accounts, and hand out their tokens.
+// Admins keep the accounts, and hand out their tokens.
 import json { Json }
 import sql { Row }
 import server/auth
@@ -10,8 +10,16 @@ import ./access { Admin, Role }
 import ./names { Name }
 
 pub fn add_routes(edit router: http.Router<Text>) {
+  router.read("GET /accounts", list_accounts)
   router.change("POST /accounts", add_account)
+  router.change("DELETE /accounts/:id", delete_account)
   router.change("POST /accounts/:id/token", replace_token)
+}
+
+data Account is Json, Row { id: Int, name: Name, role: Role }
+
+fn list_accounts(admin: Admin) -> List<Account> {
+  db.all<Account>("select id, name, role from {access.accounts(admin)} order by id")
 }
 
 data NewAccount is Json { name: Name, role: Role }
@@ -22,6 +30,10 @@ fn add_account(admin: Admin, edit tx: Tx, new: NewAccount) -> Created<Added> {
     insert into {access.accounts(admin)} (name, role) values ({new.name}, {new.role})
     returning *
     """)))
+}
+
+fn delete_account(admin: Admin, edit tx: Tx, id: Int) {
+  tx.must_change("delete from {access.accounts(admin)} where id = {id}")
 }
 
 // The account's last token stops working. `must_change` fails with 404 if no row matches.

@@ -1,9 +1,11 @@
+import keys
+import server/access_test { Customer }
 import server/scenarios { anonymous }
 import server/test_db
-import ./scenes { add_account, admin, with_server }
+import ./scenes { add_account, add_fleet, admin, position, save, with_server }
 
 with scenarios
-with Keys, KeyChecks = scenes.fake_keys()
+with keys.Keys, KeyChecks = scenes.fake_keys()
 
 test "only an admin hands out tokens, and a new token ends the last one" {
   with_server(() => {
@@ -24,4 +26,47 @@ test "only an engineer records a street" {
     expect add_account("eva", "engineer").put("/streets/%C3%9Avoz", "").status() == 204
     expect test_db.rows("select name from street") == [[some("Úvoz")]]
   })
+}
+
+test "an admin lists the accounts, and removes one along with its token" {
+  with_server(() => {
+    dan = add_account("dan", "dispatcher")
+    expect admin().get("/accounts").json_at("1") == `{"id":2,"name":"dan","role":"dispatcher"}`
+    expect admin().post("/accounts", `{"name":"dan","role":"admin"}`).status() == 409
+    expect dan.get("/diversions").status() == 200
+    expect admin().delete("/accounts/2").status() == 204
+    expect dan.get("/diversions").status() == 401 and admin().get("/accounts").int_at("size") == 1
+  })
+}
+
+// The least that lets each route work, since every try begins by sending it again.
+fn set_up_company(name: Str) -> Customer {
+  (engineer, dispatcher) =
+    (add_account("{name} engineer", "engineer"), add_account(name, "dispatcher"))
+  for path in ["/streets/Husova", "/sections/North", "/junctions/y"] { save(engineer, path) }
+  save(
+    engineer,
+    "/spans/loop",
+    `{"street":"Husova","from_junction":"y","to_junction":"y","length_m":9,"section":"North","can_raise_poles":true}`,
+  )
+  save(engineer, "/connections/loop/loop", `{"is_wired":false}`)
+  _ = engineer.delete("/connections/loop/loop")
+  save(engineer, "/connections/loop/loop", `{"is_wired":false}`)
+  save(engineer, "/routes/32", `{"path":[{"span":"loop"}]}`)
+  add_fleet(engineer)
+  save(dispatcher, "/positions/3601", position("loop", "up", 500))
+  save(dispatcher, "/disruptions/works", `{"closed_streets":["Husova"]}`)
+  _ = dispatcher.post("/diversions/preview", `{"dead_sections":["North"]}`)
+  Customer {
+    people: [engineer, dispatcher],
+    staff: [admin()],
+    staff_only: ["/accounts/*"],
+    refused: [(dispatcher, "POST PUT DELETE /* except /disruptions/* /positions/* /diversions/*")],
+  }
+}
+
+// This finds each route by itself, including any that are added later.
+test "each route refuses strangers, and roles that are too low" {
+  set_time_limit(5m)
+  access_test.run(with_server, set_up_company, [:shared("/*")])
 }
