@@ -15,8 +15,11 @@ import ./route_reports { RouteReport }
 import ./wires { Wires }
 
 pub fn add_routes(edit router: http.Router<Text>) {
-  router.read("GET /diversions", show_diversions)
-  router.read("POST /diversions/preview", preview)
+  // A wide shutdown in a large city can take longer than a request usually may.
+  router.with(http.Options { slow: :finish }, group => {
+    group.read("GET /diversions", show_diversions)
+    group.read("POST /diversions/preview", preview)
+  })
 }
 
 data Preferences is http.Query { stop_worth_m: StopWorth = 1_000 }

@@ -74,11 +74,17 @@ fn Way.key(self) -> WayKey {
 }
 
 // The ways that are still to be followed, cheapest first, and then fullest battery first.
-type Queue { waiting: Heap<(Int, Int, Size)> = Heap(), best_battery: Map<WayKey, Int> = Map() }
+type Queue {
+  waiting: Heap<(Int, Int, Size)> = Heap(),
+  best_battery: Map<WayKey, Int> = Map(),
+  is_thorough: Bool = true,
+}
 
-// Whether a way that was followed earlier, and so cost no more, had as much battery left.
+// Whether a way with the same key was followed earlier, and so cost no more. A thorough search also
+// asks that it had as much battery left.
 fn Queue.has_better(self, way: Way) -> Bool {
-  @best_battery.get(way.key()) is some(best) and best >= way.step.leg.battery_m
+  best = @best_battery.get(way.key()) else return false
+  best >= way.step.leg.battery_m or not @is_thorough
 }
 
 fn Queue.push(edit self, way: Way, index: Size) {
@@ -94,18 +100,32 @@ fn Queue.pop(edit self, ways: [Way]) -> Size? {
   }
 }
 
-// Returns the cheapest trip, and of those the one with the most battery left, if there's any.
-pub fn Course.best_trip(self, spans: [Span], range_m: Range, stop_worth: StopWorth) -> List<Step>? {
+// `is_best` says that no trip is cheaper, and that none as cheap has more battery left.
+pub data Found { steps: List<Step>, is_best: Bool }
+
+// Returns a trip if there's any.
+//
+// Sharing a battery among many detours is a knapsack problem. So once the search has more ways than
+// its `patience`, it only follows the cheapest with each key. That may miss the best trip, but it
+// still finds one, since every way that's kept has the battery to reach the route's end.
+pub fn Course.find_trip(
+  self,
+  spans: [Span],
+  range_m: Range,
+  stop_worth: StopWorth,
+  patience: Size = 300_000,
+) -> Found? {
   first = try driving.first_leg(spans, @route[0].span, :up, range_m)
   var ways: List<Way> = [@way_on_route(first, 0, none, 0, 1)], queue = Queue {}
   queue.push(ways[0], 0)
 
   loop {
+    if ways.size > patience { queue.is_thorough = false }
     index = try queue.pop(ways)
     way = ways[index]
     last = way.step.leg
     if way.step.stretch == @route.size - 1 and last.poles == poles_at_terminus(spans[last.span]) {
-      return steps_of(ways, index)
+      return Found { steps: steps_of(ways, index), is_best: queue.is_thorough }
     }
 
     for turn in spans[last.span].turns {

@@ -21,7 +21,7 @@ fn driven(
   stop_worth: StopWorth = 1_000,
 ) -> List<Int>? {
   course = Course.of(spans, route.map(span => Stretch { span, stops: ["stop {span}"] }))
-  (try course.best_trip(spans, range_m, stop_worth)).map(step => Int(step.leg.span))
+  (try course.find_trip(spans, range_m, stop_worth)).steps.map(step => Int(step.leg.span))
 }
 
 test "a bus takes the long wired way round, unless its battery lasts for the short one" {
@@ -44,6 +44,22 @@ test "a battery is saved at the first closure if the second needs it" {
   expect driven(spans, [0, 1, 2, 3, 4], 599) == [0, 5, 2, 7, 4]
   expect driven(spans, [0, 1, 2, 3, 4], 600) == [0, 6, 2, 7, 4]
   expect driven(spans, [0, 1, 2, 3, 4], 299) is none
+}
+
+test "a search that runs out of patience still saves the battery that it needs" {
+  spans = [
+    wire(100, [1, 5, 6]),
+    closed([2]),
+    marked([3, 7]),
+    closed([4]),
+    marked([]),
+    wire(900, [2]),
+    street(300, [2]),
+    street(300, [4]),
+  ]
+  course = Course.of(spans, [0, 1, 2, 3, 4].map(span => Stretch { span }))
+  found = course.find_trip(spans, 599, 1_000, patience: 0) else panic("there's a way")
+  expect found.steps.map(step => step.leg.span) == [0, 5, 2, 7, 4] and not found.is_best
 }
 
 test "a stop is given up if the way round to it is longer than it's worth" {
@@ -69,19 +85,21 @@ test "there's no way if either end of the route is closed" {
   expect driven([wire(100, [1]), closed([])], [0, 1], 5_000) is none
 }
 
-test "a trip is one that the model allows, and as good as the model's best" {
+test "a trip is one that the model allows, and as good as the model's best if it says so" {
+  patience = each(0, 5, 10_000)
   var rng = random.new(2), detours = 0, refusals = 0
   for _ in 0..20_000 {
     spans = model.random_spans(edit rng)
     route = model.random_route(edit rng, spans)
     (range_m, stop_worth) = (rng.below(12), rng.between(1, 6))
     best = model.best_score(spans, route, range_m, stop_worth)
-    trip = Course.of(spans, route).best_trip(spans, range_m, stop_worth) else {
+    found = Course.of(spans, route).find_trip(spans, range_m, stop_worth, patience) else {
       expect best is none
       refusals += 1
       continue
     }
 
+    trip = found.steps
     expect model.leg_at_start(spans, route, range_m) == trip[0].leg
     for at in 1..trip.size {
       expect model.legs_after(spans, trip[at - 1].leg).has(trip[at].leg)
@@ -98,7 +116,10 @@ test "a trip is one that the model allows, and as good as the model's best" {
       }
     }
 
-    expect next == route.size and best == (cost, trip[trip.size - 1].leg.battery_m)
+    expect next == route.size and best is not none
+    expect trip[trip.size - 1].leg.poles == :up or not spans[route[next - 1].span].is_live
+    expect found.is_best or patience < 10_000
+    if found.is_best { expect best == (cost, trip[trip.size - 1].leg.battery_m) }
     if trip.any(step => step.stretch is none) { detours += 1 }
   }
 

@@ -54,6 +54,8 @@ fn set_up_company(name: Str) -> Customer {
   save(engineer, "/connections/loop/loop", `{"is_wired":false}`)
   save(engineer, "/routes/32", `{"path":[{"span":"loop"}]}`)
   add_fleet(engineer)
+  save(engineer, "/vehicle-types/spare", `{"battery_range_m":0}`)
+  _ = engineer.delete("/vehicle-types/spare")
   save(dispatcher, "/positions/3601", position("loop", "up", 500))
   save(dispatcher, "/disruptions/works", `{"closed_streets":["Husova"]}`)
   _ = dispatcher.post("/diversions/preview", `{"dead_sections":["North"]}`)

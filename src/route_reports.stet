@@ -1,7 +1,7 @@
 // What an outage does to a route, for each vehicle type, in the dispatcher's terms.
 import json { Json }
 import ./bus_routes { Route }
-import ./diversion { Course, Step, StopWorth, Stretch }
+import ./diversion { Course, Found, Step, StopWorth, Stretch }
 import ./driving { Poles }
 import ./fleet { VehicleType }
 import ./names { Name }
@@ -18,7 +18,7 @@ pub data Advice is Json { vehicle_type: Name, outcome: Outcome, trip: Trip? }
 pub type Outcome = keeps_route | diverted | no_way
 
 // `added_m` is negative if the trip is shorter than the route.
-pub data Trip is Json { missed_stops: List<Text>, added_m: Int, legs: List<Leg> }
+pub data Trip is Json { missed_stops: List<Text>, added_m: Int, is_best: Bool, legs: List<Leg> }
 
 pub data Leg is Json {
   span: Name,
@@ -46,21 +46,23 @@ pub fn report(
 
   course = Course.of(wires.spans, path)
   vehicle_types = types.map(vehicle_type => {
-    steps = course.best_trip(wires.spans, vehicle_type.battery_range_m, stop_worth)
+    found = course.find_trip(wires.spans, vehicle_type.battery_range_m, stop_worth)
       else return Advice { vehicle_type: vehicle_type.name, outcome: :no_way, trip: none }
 
-    keeps_route = steps.size == path.size and steps.all(step => step.stretch is not none)
+    keeps_route =
+      found.steps.size == path.size and found.steps.all(step => step.stretch is not none)
     Advice {
       vehicle_type: vehicle_type.name,
       outcome: if keeps_route { :keeps_route } else { :diverted },
-      trip: describe(wires, path, steps),
+      trip: describe(wires, path, found),
     }
   })
 
   RouteReport { route: route.name, disrupted_spans, vehicle_types }
 }
 
-fn describe(wires: Wires, path: [Stretch], steps: [Step]) -> Trip {
+fn describe(wires: Wires, path: [Stretch], found: Found) -> Trip {
+  Found { steps, is_best } = found
   driven_m = steps.sum(step => wires.spans[step.leg.span].length_m)
   route_m = path.sum(stretch => wires.spans[stretch.span].length_m)
   legs = steps.map(step => Leg {
@@ -71,7 +73,7 @@ fn describe(wires: Wires, path: [Stretch], steps: [Step]) -> Trip {
     battery_left_m: step.leg.battery_m,
   })
 
-  Trip { missed_stops: missed_stops(path, steps), added_m: driven_m - route_m, legs }
+  Trip { missed_stops: missed_stops(path, steps), added_m: driven_m - route_m, is_best, legs }
 }
 
 fn missed_stops(path: [Stretch], steps: [Step]) -> List<Text> {

@@ -1,0 +1,172 @@
+#!/usr/bin/env python3
+"""Records a grid city in the built server, disrupts it, and drives every proposed trip by the rules.
+
+The city has SIDE x SIDE junctions. The default gives 2,400 spans.
+"""
+import concurrent.futures
+import http.client
+import json
+import os
+import random
+import subprocess
+import threading
+import time
+
+SIDE = int(os.environ.get("SIDE", 25))
+TOKEN = "the admin's token for this script"
+RANGES = {"14Tr": 0, "26Tr": 800, "32Tr": 12_000, "limit": 1_000_000}
+rng = random.Random(1)
+local = threading.local()
+
+
+def call(method, path, body=None):
+    if not hasattr(local, "connection"):
+        local.connection = http.client.HTTPConnection("127.0.0.1", int(os.environ["PORT"]))
+    sent = None if body is None else json.dumps(body)
+    headers = {"authorization": f"Bearer {TOKEN}", "content-type": "application/json"}
+    local.connection.request(method, path, sent, headers)
+    reply = local.connection.getresponse()
+    text = reply.read()
+    assert reply.status in (200, 204), (method, path, reply.status, text)
+    return json.loads(text) if text else None
+
+
+def save_all(kind, records):
+    with concurrent.futures.ThreadPoolExecutor(4) as pool:
+        list(pool.map(lambda name: call("PUT", f"/{kind}/{name}", records[name]), records))
+
+
+def junction(place):
+    return f"{place[0]}.{place[1]}"
+
+
+def span_name(start, end):
+    return f"{junction(start)}-{junction(end)}"
+
+
+def neighbors(place):
+    x, y = place
+    around = [(x + 1, y), (x - 1, y), (x, y + 1), (x, y - 1)]
+    return [near for near in around if 0 <= min(near) and max(near) < SIDE]
+
+
+# Every other street is wired, and a power section feeds 5 x 5 blocks.
+places = [(x, y) for x in range(SIDE) for y in range(SIDE)]
+spans, connections = {}, {}
+for start in places:
+    for end in neighbors(start):
+        kind, number = ("row", start[1]) if start[1] == end[1] else ("column", start[0])
+        is_wired = number % 2 == 0
+        spans[span_name(start, end)] = {
+            "street": f"{kind}{number}",
+            "from_junction": junction(start),
+            "to_junction": junction(end),
+            "length_m": rng.randint(100, 400),
+            "section": f"{start[0] // 5}.{start[1] // 5}" if is_wired else None,
+            "can_raise_poles": is_wired and rng.random() < 0.2,
+        }
+        for onward in neighbors(end):
+            if onward != start:
+                pair = f"{span_name(start, end)}/{span_name(end, onward)}"
+                is_straight = onward[0] == start[0] or onward[1] == start[1]
+                connections[pair] = {"is_wired": is_straight or rng.random() < 0.6}
+
+
+def route_through(corners):
+    names = [span_name(start, end) for start, end in zip(corners, corners[1:])]
+    for first, second in zip(names, names[1:]):
+        connections[f"{first}/{second}"] = {"is_wired": True}
+    return {"path": [{"span": name, "stops": [name] * (at % 2)} for at, name in enumerate(names)]}
+
+
+routes = {}
+for line in range(0, SIDE, 2):
+    routes[f"east{line}"] = route_through([(at, line) for at in range(SIDE)])
+    routes[f"north{line}"] = route_through([(line, at) for at in range(SIDE)])
+
+# The longest route that's allowed goes round and round the middle of the city.
+low, high = 4, SIDE // 2 * 2 - 4
+side = range(high - low)
+ring = [(low + at, low) for at in side] + [(high, low + at) for at in side]
+ring += [(high - at, high) for at in side] + [(low, high - at) for at in side]
+routes["longest"] = route_through([ring[at % len(ring)] for at in range(1_001)])
+
+
+def check_trip(route, range_m, trip, outage):
+    battery_m, last = range_m, None
+    for leg in trip["legs"]:
+        span = spans[leg["span"]]
+        assert span["street"] not in outage.get("closed_streets", [])
+        assert leg["span"] not in outage.get("closed_spans", [])
+        turn = last and connections[f"{last['span']}/{leg['span']}"]
+        if leg["poles"] == "up":
+            assert span["section"] and span["section"] not in outage.get("dead_sections", [])
+            if last:
+                assert turn["is_wired"] if last["poles"] == "up" else span["can_raise_poles"]
+        else:
+            battery_m -= span["length_m"]
+        assert leg["battery_left_m"] == battery_m >= 0
+        last = leg
+
+    driven = [leg["span"] for leg in trip["legs"]]
+    path = [stretch["span"] for stretch in route["path"]]
+    assert (driven[0], driven[-1]) == (path[0], path[-1])
+    lengths = [sum(spans[name]["length_m"] for name in names) for names in (driven, path)]
+    assert trip["added_m"] == lengths[0] - lengths[1]
+    for stretch in route["path"]:
+        assert stretch["span"] in driven or set(stretch["stops"]) <= set(trip["missed_stops"])
+
+
+def check_outage(title, outage, stop_worth_m):
+    began = time.monotonic()
+    report = call("POST", f"/diversions/preview?stop_worth_m={stop_worth_m}", outage)
+    seconds = time.monotonic() - began
+    diverted = 0
+    for entry in report["routes"]:
+        for advice in entry["vehicle_types"]:
+            assert ("trip" in advice) == (advice["outcome"] != "no_way")
+            if "trip" in advice:
+                range_m = RANGES[advice["vehicle_type"]]
+                check_trip(routes[entry["route"]], range_m, advice["trip"], outage)
+            diverted += advice["outcome"] == "diverted"
+    assert diverted > 0 and report["cut_off"]
+    print(f"{title}, {stop_worth_m} m a stop: {diverted} diversions in {seconds:.2f} s", flush=True)
+
+
+def record_city():
+    for kind, field in [("streets", "street"), ("sections", "section"), ("junctions", "to_junction")]:
+        save_all(kind, {span[field]: None for span in spans.values() if span[field]})
+    save_all("spans", spans)
+    save_all("connections", connections)
+    save_all("routes", routes)
+    save_all("vehicle-types", {name: {"battery_range_m": m} for name, m in RANGES.items()})
+    save_all("depots", {"west": {"junction": "0.2"}})
+    types = {str(number): rng.choice(list(RANGES)) for number in range(300)}
+    save_all("vehicles", {name: {"vehicle_type": types[name], "depot": "west"} for name in types})
+    save_all("positions", {
+        name: {"span": rng.choice(list(spans)), "poles": "up", "battery_m": RANGES[types[name]]}
+        for name in types
+    })
+
+
+sections = [(x, y) for x in range(SIDE // 5) for y in range(SIDE // 5)]
+OUTAGES = {
+    "one span": {"closed_spans": ["8.4-9.4"]},
+    "one section": {"dead_sections": ["1.0"]},
+    "a street and a section": {"closed_streets": ["row4"], "dead_sections": ["0.1"]},
+    "every other section": {"dead_sections": [f"{x}.{y}" for x, y in sections if (x + y) % 2]},
+    "half the city": {"dead_sections": [f"{x}.{y}" for x, y in sections if 0 < x <= SIDE // 10]},
+}
+
+server = subprocess.Popen(
+    [os.environ["PROGRAM"]], env={**os.environ, "ADMIN_TOKEN": TOKEN}, stdout=subprocess.PIPE
+)
+try:
+    assert b"ready" in server.stdout.readline()
+    record_city()
+    for stop_worth_m in [1_000, 100_000]:
+        for title, outage in OUTAGES.items():
+            check_outage(title, outage, stop_worth_m)
+finally:
+    server.terminate()
+    server.wait()
