@@ -5,6 +5,7 @@
 // from. This is Dijkstra's search, but it also keeps each dearer way that has more battery left.
 import ./driving { Leg, Poles, Range, Span }
 import ./reach { Arrival, Reach }
+import ./safety
 
 // A span of a route, and the stops that the route serves along it.
 pub data Stretch { span: Size, stops: List<Text> = [] }
@@ -17,15 +18,19 @@ pub type StopWorth = Int where 1 <= it <= 100_000
 
 // What all vehicle types share of a search along one route.
 pub type Course {
-  route: List<Stretch>,
+  pub readonly route: List<Stretch>,
   stops_before: List<Int>,  // For each stretch, and then for the route's end.
   stretches_on: Map<Size, List<Size>>,  // A route may use a span more than once.
   next_trouble: List<Size>,  // For each stretch, the first after it that raised poles can't get to.
   to_end: Reach,
 }
+  claim every span, stretches in @stretches_on {
+    every at in stretches { at < @route.size and @route[at].span == span }
+  }
 
 pub fn Course.of(spans: [Span], route: [Stretch]) -> Course {
   require not route.is_empty()
+  claim result.route == route
 
   var stops_before: List<Int> = [0], stretches_on = Map<Size, List<Size>>()
   for at, stretch in route {
@@ -64,6 +69,17 @@ type Way {
   // detours that leave at different places be compared, and so saves a search of the city from
   // each.
   rejoins_from: Size,
+}
+
+// Each way is a first leg, or one leg more than an earlier way.
+spec fn is_tree(spans: [Span], route: [Stretch], range_m: Int, ways: [Way]) -> Bool {
+  every index, way in ways {
+    safety.serves_what_it_drives(route, way.step) and match way.previous {
+      some(previous) =>
+        previous < index and safety.follows(spans, ways[previous].step.leg, way.step.leg)
+      none => way.step.stretch == some(0) and safety.is_sound(spans, range_m, way.step.leg)
+    }
+  }
 }
 
 // Two ways with the same key can go on in the same ways, if their batteries allow.
@@ -115,17 +131,29 @@ pub fn Course.find_trip(
   stop_worth: StopWorth,
   patience: Size = 300_000,
 ) -> Found? {
+  claim if result is some(found) {
+    (if range_m == 0 { safety.stays_on_live_wire(spans, found.steps) })
+      and safety.battery_lasts(spans, range_m, found.steps)
+      and safety.raises_poles_only_where_marked(spans, found.steps)
+      and safety.keeps_to_open_streets_and_turns(spans, found.steps)
+      and safety.runs_the_route(@route, found.steps)
+  }
+
   first = try driving.first_leg(spans, @route[0].span, :up, range_m)
   var ways: List<Way> = [@way_on_route(first, 0, none, 0, 1)], queue = Queue {}
   queue.push(ways[0], 0)
 
   loop {
+    invariant is_tree(spans, @route, range_m, ways)
+
     if ways.size > patience { queue.is_thorough = false }
     index = try queue.pop(ways)
     way = ways[index]
     last = way.step.leg
     if way.step.stretch == @route.size - 1 and last.poles == poles_at_terminus(spans[last.span]) {
-      return Found { steps: steps_of(ways, index), is_best: queue.is_thorough }
+      steps = trail_to(ways, index).map(at => ways[at].step)
+      proof safety.chain_keeps_the_rules(spans, range_m, steps)
+      return Found { steps, is_best: queue.is_thorough }
     }
 
     for turn in spans[last.span].turns {
@@ -151,6 +179,12 @@ fn Course.ways_on(
   length_m: Int,
   stop_worth: StopWorth,
 ) -> List<Way> {
+  claim every longer in result {
+    longer.previous == some(index)
+      and longer.step.leg == leg
+      and safety.serves_what_it_drives(@route, longer.step)
+  }
+
   var ways = List<Way>()
   if @stretches_on.get(leg.span) is some(stretches) {
     for at in stretches {
@@ -189,12 +223,22 @@ fn Course.stops_between(self, from: Size, until: Size) -> Int {
   @stops_before[until] - @stops_before[from]
 }
 
-fn steps_of(ways: [Way], last: Size) -> List<Step> {
-  var steps: List<Step> = [ways[last].step], at = last
-  while ways[at].previous is some(previous) {
-    steps.push(ways[previous].step)
-    at = previous
+// The ways that lead up to this one, from the route's start.
+fn trail_to(ways: [Way], last: Size) -> List<Size> {
+  claim result.size > 0 and result[result.size - 1] == last
+  claim every index in result { index < ways.size }
+  claim ways[result[0]].previous is none
+  claim every at in 1..result.size { ways[result[at]].previous == some(result[at - 1]) }
+
+  var backward: List<Size> = [last]
+  while ways[backward[backward.size - 1]].previous is some(previous) {
+    invariant backward.size > 0 and backward[0] == last
+    invariant every at in 1..backward.size {
+      backward[at - 1] < ways.size and ways[backward[at - 1]].previous == some(backward[at])
+    }
+
+    backward.push(previous)
   }
 
-  steps.reversed()
+  backward.reversed()
 }

@@ -1,0 +1,116 @@
+// The rules that every proposed trip keeps, for claims to use. They're written from the spec, and
+// share no code with driving.stet.
+import ./diversion { Step, Stretch }
+import ./driving { Leg, Span }
+
+// ## The rules
+
+// Every span is driven with the poles up, under a wire that has power.
+pub spec fn stays_on_live_wire(spans: [Span], steps: [Step]) -> Bool {
+  every step in steps { step.leg.poles == :up and is_live(spans, step.leg) }
+}
+
+// After each span, the range that's shown is what the meters driven off the wire have left of it,
+// and that's never below zero.
+pub spec fn battery_lasts(spans: [Span], range_m: Int, steps: [Step]) -> Bool {
+  every at in 0..steps.size {
+    steps[at].leg.battery_m == range_m - meters_off_wire(spans, steps[..at + 1])
+      and meters_off_wire(spans, steps[..at + 1]) <= range_m
+  }
+}
+
+pub spec fn raises_poles_only_where_marked(spans: [Span], steps: [Step]) -> Bool {
+  every at in 1..steps.size { may_raise(spans, steps[at - 1].leg, steps[at].leg) }
+}
+
+pub spec fn keeps_to_open_streets_and_turns(spans: [Span], steps: [Step]) -> Bool {
+  (every step in steps { is_open(spans, step.leg) })
+    and (every at in 1..steps.size { is_connected(spans, steps[at - 1].leg, steps[at].leg) })
+}
+
+// It goes from the route's first span to its last, and only counts as serving spans that it drives.
+pub spec fn runs_the_route(route: [Stretch], steps: [Step]) -> Bool {
+  steps.size > 0
+    and steps[0].stretch == some(0)
+    and (steps[steps.size - 1].stretch is some(last) and last == route.size - 1)
+    and (every step in steps { serves_what_it_drives(route, step) })
+}
+
+// ## Their terms
+
+spec fn is_open(spans: [Span], leg: Leg) -> Bool {
+  leg.span < spans.size and not spans[leg.span].is_closed
+}
+
+spec fn is_live(spans: [Span], leg: Leg) -> Bool {
+  leg.span < spans.size and spans[leg.span].is_live
+}
+
+// A bus draws power only if its poles are up and the wire is live.
+spec fn off_wire(spans: [Span], leg: Leg) -> Int {
+  if leg.span >= spans.size or (leg.poles == :up and is_live(spans, leg)) { return 0 }
+  spans[leg.span].length_m
+}
+
+spec fn meters_off_wire(spans: [Span], steps: [Step]) -> Int {
+  steps.sum(step => off_wire(spans, step.leg))
+}
+
+spec fn may_raise(spans: [Span], last: Leg, leg: Leg) -> Bool {
+  if last.poles == :down and leg.poles == :up {
+    leg.span < spans.size and spans[leg.span].can_raise_poles
+  }
+}
+
+// Poles that stay up need a wire through the turn.
+spec fn is_connected(spans: [Span], last: Leg, leg: Leg) -> Bool {
+  last.span < spans.size and any turn in spans[last.span].turns {
+    turn.to == leg.span and (turn.is_wired or last.poles == :down or leg.poles == :down)
+  }
+}
+
+pub spec fn serves_what_it_drives(route: [Stretch], step: Step) -> Bool {
+  if step.stretch is some(at) { at < route.size and route[at].span == step.leg.span }
+}
+
+// ## One leg at a time
+
+pub spec fn is_sound(spans: [Span], battery_m: Int, leg: Leg) -> Bool {
+  is_open(spans, leg)
+    and (leg.poles == :down or is_live(spans, leg))
+    and leg.battery_m == battery_m - off_wire(spans, leg)
+}
+
+pub spec fn follows(spans: [Span], last: Leg, leg: Leg) -> Bool {
+  is_sound(spans, last.battery_m, leg)
+    and is_connected(spans, last, leg)
+    and may_raise(spans, last, leg)
+}
+
+pub spec fn is_chain(spans: [Span], range_m: Int, steps: [Step]) -> Bool {
+  steps.size > 0
+    and is_sound(spans, range_m, steps[0].leg)
+    and every at in 1..steps.size { follows(spans, steps[at - 1].leg, steps[at].leg) }
+}
+
+pub proof fn chain_keeps_the_rules(spans: [Span], range_m: Int, steps: [Step]) {
+  require is_chain(spans, range_m, steps)
+  claim if range_m == 0 { stays_on_live_wire(spans, steps) }
+  claim battery_lasts(spans, range_m, steps)
+  claim raises_poles_only_where_marked(spans, steps)
+  claim keeps_to_open_streets_and_turns(spans, steps)
+
+  prove every at in 0..steps.size {
+    steps[at].leg.battery_m == range_m - meters_off_wire(spans, steps[..at + 1])
+  } by {
+    battery_adds_up(spans, range_m, steps, at)
+  }
+}
+
+proof fn battery_adds_up(spans: [Span], range_m: Int, steps: [Step], at: Int) {
+  require is_chain(spans, range_m, steps), 0 <= at < steps.size
+  claim steps[at].leg.battery_m == range_m - meters_off_wire(spans, steps[..at + 1])
+  claim steps[at].leg.battery_m <= range_m
+
+  if at > 0 { battery_adds_up(spans, range_m, steps, at - 1) }
+}
