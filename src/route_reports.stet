@@ -61,7 +61,27 @@ pub fn report(
   RouteReport { route: route.name, disrupted_spans, vehicle_types }
 }
 
+spec fn is_served(stretch: Int, steps: [Step]) -> Bool {
+  any step in steps { step.stretch is some(at) and at == stretch }
+}
+
 fn describe(wires: Wires, path: [Stretch], found: Found) -> Trip {
+  claim result.legs.size == found.steps.size
+  claim every at, leg in result.legs {
+    leg.span == wires.records[found.steps[at].leg.span].name
+      and leg.poles == found.steps[at].leg.poles
+      and leg.battery_left_m == found.steps[at].leg.battery_m
+  }
+
+  // A stop is reported if the trip doesn't serve its stretch, and only then.
+  claim every at, stretch in path {
+    is_served(at, found.steps) or every stop in stretch.stops { result.missed_stops.has(stop) }
+  }
+
+  claim every stop in result.missed_stops {
+    any at, stretch in path { stretch.stops.has(stop) and not is_served(at, found.steps) }
+  }
+
   Found { steps, is_best } = found
   driven_m = steps.sum(step => wires.spans[step.leg.span].length_m)
   route_m = path.sum(stretch => wires.spans[stretch.span].length_m)

@@ -12,9 +12,24 @@ pub type Wires {
 }
 
 pub fn Wires.of(records: [network.Span], connections: [Connection], outage: Outage) -> Wires {
+  claim result.records == records and result.spans.size == records.size
+  claim every index, span in result.spans { is_as_recorded(span, records[index], outage) }
+  claim every index, span in result.spans {
+    every turn in span.turns { is_recorded(turn, index, records, connections) }
+  }
+
   var indexes = Map<Name, Size>(), turns = List.filled(records.size, List<Turn>())
-  for index, record in records { indexes[record.name] = index }
+  for index, record in records {
+    invariant every name, at in indexes { at < records.size and records[at].name == name }
+
+    indexes[record.name] = index
+  }
+
   for connection in connections {
+    invariant every from, onward in turns {
+      every turn in onward { is_recorded(turn, from, records, connections) }
+    }
+
     turn = Turn { to: indexes[connection.to_span], is_wired: connection.is_wired }
     turns[indexes[connection.from_span]].push(turn)
   }
@@ -24,6 +39,11 @@ pub fn Wires.of(records: [network.Span], connections: [Connection], outage: Outa
   dead_sections = Set.of(outage.dead_sections)
   var spans = List<driving.Span>()
   for index, record in records {
+    invariant spans.size == index
+    invariant every at, span in spans {
+      is_as_recorded(span, records[at], outage) and span.turns == turns[at]
+    }
+
     fields = record.fields.value
     spans.push(driving.Span {
       length_m: fields.length_m,
@@ -35,6 +55,28 @@ pub fn Wires.of(records: [network.Span], connections: [Connection], outage: Outa
   }
 
   Wires { spans, records, indexes }
+}
+
+spec fn is_as_recorded(span: driving.Span, record: network.Span, outage: Outage) -> Bool {
+  fields = record.fields.value
+  span.length_m == fields.length_m
+    and span.can_raise_poles == fields.can_raise_poles
+    and span.is_closed
+      == (outage.closed_streets.has(fields.street) or outage.closed_spans.has(record.name))
+    and span.is_live == (fields.section is some(section) and not outage.dead_sections.has(section))
+}
+
+spec fn is_recorded(
+  turn: Turn,
+  from: Int,
+  records: [network.Span],
+  connections: [Connection],
+) -> Bool {
+  0 <= from < records.size and turn.to < records.size and any connection in connections {
+    connection.from_span == records[from].name
+      and connection.to_span == records[turn.to].name
+      and connection.is_wired == turn.is_wired
+  }
 }
 
 pub fn Wires.index_of(self, span: Name) -> Size {
