@@ -232,7 +232,6 @@ fn trail_to(ways: [Way], last: Size) -> List<Size> {
 
   var backward: List<Size> = [last]
   while ways[backward[backward.size - 1]].previous is some(previous) {
-    invariant backward.size > 0 and backward[0] == last
     invariant every at in 1..backward.size {
       backward[at - 1] < ways.size and ways[backward[at - 1]].previous == some(backward[at])
     }

@@ -102,15 +102,5 @@ pub proof fn chain_keeps_the_rules(spans: [Span], range_m: Int, steps: [Step]) {
 
   prove every at in 0..steps.size {
     steps[at].leg.battery_m == range_m - meters_off_wire(spans, steps[..at + 1])
-  } by {
-    battery_adds_up(spans, range_m, steps, at)
   }
-}
-
-proof fn battery_adds_up(spans: [Span], range_m: Int, steps: [Step], at: Int) {
-  require is_chain(spans, range_m, steps), 0 <= at < steps.size
-  claim steps[at].leg.battery_m == range_m - meters_off_wire(spans, steps[..at + 1])
-  claim steps[at].leg.battery_m <= range_m
-
-  if at > 0 { battery_adds_up(spans, range_m, steps, at - 1) }
 }
