@@ -9,6 +9,9 @@
   missed stop. That price is 1,000 m unless the dispatcher gives another.
 - **May a route be cut short?** It's taken that it may not. If a bus can't drive the route's first
   or last span, the answer is that there's no way.
+- **May a trip end with the poles down?** Not under a live wire, since the next trip would start on
+  a spent battery. So there's no way if no marked place can be reached before the terminus. Where
+  the terminus has no live wire, record the route out and back as one, so that one charge covers both.
 
 ## Rules that must always hold
 1. A vehicle without a battery is never sent along a dead or unwired span.
@@ -19,3 +22,21 @@
 5. A dispatcher is told of every stop that a diversion misses.
 6. A dispatcher is told of every vehicle that can't get back to its depot.
 7. Only engineers change the record of the wires.
+
+## Other rules that a user would notice
+- A bus drives each span with its poles up all the way or down all the way. To lower them for less,
+  split the span.
+- A bus with its poles down uses its battery even under a live wire.
+- An unwired turn takes lowered poles, on the span before it or the one after. So only a battery bus
+  can take one.
+- Closing a street doesn't close the streets that cross it.
+- A route is reported only if one of its spans is closed or has lost its power. It's then reported
+  for every vehicle type, including those that couldn't drive it on an ordinary day.
+- Stops are served in the route's order. One that a detour passes out of order counts as missed.
+- Of two trips that are equally good, the one that leaves more battery is chosen.
+- A vehicle has to be able to drive the whole of the span that it's on, and can't raise its poles on
+  that span. So one on a closed span is cut off.
+- A vehicle is listed as cut off even if no disruption is to blame. One with no position is taken to
+  be in its depot, and a position stands until it's replaced or removed.
+- If a type's range is lowered after a position was reported, the smaller of the two counts.
+- Names are compared exactly, so Husova, husova and Husová are three streets.

@@ -1,3 +1,91 @@
 # Trolleybus Diversion Desk
 
-An HTTP service on Postgres that finds diversions through one-way overhead wires. SPEC.md has the brief, and NOTES.md the rules.
+An HTTP service on Postgres that finds diversions through one-way overhead wires. Engineers record the wires, and dispatchers record closures and power shutdowns. For each route that those touch, it finds a way for each vehicle type, with the stops missed and the distance added. It also lists the vehicles that are cut off from their depots. NOTES.md has the rules, and the decisions that the spec left open.
+
+## Running it
+
+Build it with `stet build`. It needs Postgres 14 or later, and creates its own tables.
+
+    export DATABASE_URL=postgres://desk@localhost/desk
+    export ADMIN_TOKEN=$(openssl rand -hex 16)
+    tmp/main &
+
+It listens on 127.0.0.1:8080, unless `HOST` or `PORT` say otherwise. This records a route and an unwired lane beside it, and then closes the route's middle street:
+
+    api() { curl -s -X "$1" "127.0.0.1:8080$2" -H "Authorization: Bearer $ADMIN_TOKEN" ${3:+--json} ${3:+"$3"}; }
+
+    for name in streets/{Nadrazni,Husova,Pekarska,Lidicka} sections/S1 junctions/{a,b,c,d}; do api PUT /$name; done
+    api PUT /spans/ab   '{"street":"Nadrazni","from_junction":"a","to_junction":"b","length_m":300,"section":"S1"}'
+    api PUT /spans/bc   '{"street":"Husova","from_junction":"b","to_junction":"c","length_m":400,"section":"S1"}'
+    api PUT /spans/lane '{"street":"Pekarska","from_junction":"b","to_junction":"c","length_m":450}'
+    api PUT /spans/cd   '{"street":"Lidicka","from_junction":"c","to_junction":"d","length_m":300,"section":"S1","can_raise_poles":true}'
+    for pair in ab/bc bc/cd; do api PUT /connections/$pair '{"is_wired":true}'; done
+    for pair in ab/lane lane/cd; do api PUT /connections/$pair '{"is_wired":false}'; done
+    api PUT /routes/32 '{"path":[{"span":"ab"},{"span":"bc","stops":["Divadlo"]},{"span":"cd"}]}'
+    api PUT /vehicle-types/14Tr '{"battery_range_m":0}'
+    api PUT /vehicle-types/32Tr '{"battery_range_m":1000}'
+    api PUT /depots/Komin '{"junction":"d"}'
+    api PUT /vehicles/3001 '{"vehicle_type":"14Tr","depot":"Komin"}'
+
+    api PUT /positions/3001 '{"span":"ab","poles":"up","battery_m":0}'
+    api PUT /disruptions/roadwork '{"closed_streets":["Husova"]}'
+    api GET /diversions
+
+```json
+{"routes": [{"route": "32", "disrupted_spans": ["bc"], "vehicle_types": [
+   {"vehicle_type": "14Tr", "outcome": "no_way"},
+   {"vehicle_type": "32Tr", "outcome": "diverted", "trip": {
+     "missed_stops": ["Divadlo"], "added_m": 50, "is_best": true, "legs": [
+       {"span": "ab", "street": "Nadrazni", "is_detour": false, "poles": "up", "battery_left_m": 1000},
+       {"span": "lane", "street": "Pekarska", "is_detour": true, "poles": "down", "battery_left_m": 550},
+       {"span": "cd", "street": "Lidicka", "is_detour": false, "poles": "up", "battery_left_m": 550}]}}]}],
+ "cut_off": [{"vehicle": "3001", "depot": "Komin", "span": "ab"}]}
+```
+
+## The API
+
+Every request but `GET /healthz` needs a bearer token. The roles are `dispatcher`, `engineer` and `admin`, and each may do what those before it may. `ADMIN_TOKEN` is an admin's.
+
+| Request | Does |
+|-|-|
+| `GET /diversions` | Reports on all of the disruptions in force, together |
+| `POST /diversions/preview` | The same, with one more disruption from the body. It saves nothing |
+| `POST /accounts`, `GET /accounts`, `DELETE /accounts/:id` | For admins. An account has a `name` and a `role` |
+| `POST /accounts/:id/token` | For admins. Gives the account a new token, and ends its last |
+
+An `outcome` is `keeps_route` (on the battery), `diverted` or `no_way`. `added_m` is negative if the trip is shorter than the route. Both reports take `?stop_worth_m=`, which is how many meters of detour one more stop is worth, from 1 to 100,000 (1,000 by default). `is_best` is false if there were too many ways of sharing the battery among detours to compare them all. The trip is then as safe as any other, but there may be a better one.
+
+`PUT` saves or replaces a record, `DELETE` removes it, and anyone who's signed in can list them, as in `GET /spans`.
+
+| Record | Changed by | Fields |
+|-|-|-|
+| `/streets/:name`, `/sections/:name`, `/junctions/:name` | engineer | None |
+| `/spans/:name` | engineer | `street`, `from_junction`, `to_junction`, `length_m`, the power `section` if it's wired, and `can_raise_poles` if its start is marked for that |
+| `/connections/:from_span/:to_span` | engineer | `is_wired`, which is false for a turn that only the road allows |
+| `/routes/:name` | engineer | `path`, which lists each `span` with its `stops` |
+| `/vehicle-types/:name` | engineer | `battery_range_m`, which is 0 for no battery |
+| `/depots/:name` | engineer | `junction` |
+| `/vehicles/:name` | engineer | `vehicle_type`, `depot` |
+| `/positions/:vehicle` | dispatcher | `span`, `poles` (`up` or `down`), `battery_m` |
+| `/disruptions/:name` | dispatcher | Any of the lists `closed_streets`, `closed_spans` and `dead_sections` |
+
+A name has up to 100 characters, with no slash, and doesn't begin with a space or a dot. A span is up to 100 km, a range up to 1,000 km, and a route up to 1,000 spans. A bad or unknown field gets 400. Naming something that isn't recorded, breaking a connection or a route, or removing what's in use gets 409.
+
+## What's proved
+
+For every trip that the search returns (src/safety.stet):
+- With no battery, every span is driven with the poles up under a live wire.
+- The range that's shown after each span is the starting range less the meters driven off the wire, and is never below zero.
+- Poles go back up only at a marked place.
+- It uses no closed span, takes only recorded turns, and keeps its poles up only through wired ones.
+- It goes from the route's first span to its last, and only counts as serving spans that it drives.
+
+The search sees each span as closed, dead or marked just when the records and disruptions that it's given say so. A reported trip has the spans, poles and range that the search found, and its missed stops are just those on the parts of the route that it doesn't serve.
+
+## What's only tested
+
+- That a trip is found whenever there's one, and that it's the best when it says so. The search is compared with a plain model on 20,000 small networks.
+- Which vehicles are cut off. That search is compared with the model too.
+- Reading the records and disruptions from the database, which routes are reported, giving each search its route and its type's range, and the added distance.
+- The roles, the refusals, and requests that race.
+- Speed. test/city.py drives every proposed trip in a city of 2,400 spans, where a report takes under a second. At 9,800 spans it takes under two. A report that needs more than 30 s or 256 MiB fails with an error.

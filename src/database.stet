@@ -1,4 +1,5 @@
-// The tables. `stet test` checks every statement in the program against them.
+// The tables. Their foreign keys keep spans meeting and routes unbroken, and refusals.stet explains
+// each to a caller by its name.
 import server/db
 import server/tables
 
