@@ -28,7 +28,7 @@
   split the span.
 - A bus with its poles down uses its battery even under a live wire.
 - An unwired turn takes lowered poles, on the span before it or the one after. So only a battery bus
-  can take one.
+  can take one. The span before may be the route's first, or the one that a vehicle is on.
 - Closing a street doesn't close the streets that cross it.
 - A route is reported only if one of its spans is closed or has lost its power. It's then reported
   for every vehicle type, including those that couldn't drive it on an ordinary day.

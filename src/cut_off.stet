@@ -40,6 +40,6 @@ fn gets_home(wires: Wires, home: Reach, vehicle: VehicleOut) -> Bool {
   // An engineer may have lowered the type's range since the position was reported.
   battery_m = min(vehicle.position.battery_m, vehicle.battery_range_m)
   span = wires.index_of(vehicle.position.span)
-  driving.first_leg(wires.spans, span, vehicle.position.poles, battery_m) is some(leg)
-    and home.is_within(leg)
+  driving.first_legs(wires.spans, span, vehicle.position.poles, battery_m)
+    .any(leg => home.is_within(leg))
 }

@@ -152,6 +152,22 @@ test "a bus with its poles down needs the battery to reach a marked place or the
   })
 }
 
+test "a bus gets home by lowering its poles on the span that it's on, before an unwired turn" {
+  with_town(eva => {
+    // Lowering them after the turn would take 700 m, since there's no marked place beyond cd.
+    save(eva, "/connections/bc/cd", `{"is_wired":false}`)
+    save(
+      eva,
+      "/spans/dy",
+      `{"street":"Vozovna","from_junction":"d","to_junction":"y","length_m":400,"section":"Yard"}`,
+    )
+    save(eva, "/positions/3601", position("bc", "up", 400))
+    expect cut_off(eva.get("/diversions")).is_empty()
+    save(eva, "/positions/3601", position("bc", "up", 399))
+    expect cut_off(eva.get("/diversions")) == ["3601"]
+  })
+}
+
 test "each bus has to reach its own depot" {
   with_town(eva => {
     save(eva, "/depots/Slatina", `{"junction":"e"}`)

@@ -52,7 +52,7 @@ pub fn Course.of(spans: [Span], route: [Stretch]) -> Course {
   Course { route, stops_before, stretches_on, next_trouble, to_end: Reach.of(spans, [goal]) }
 }
 
-// A trip begins and ends on the wire if there's a live one, so that the next trip can.
+// A trip ends on the wire if there's a live one, so that the next trip can begin on it.
 fn poles_at_terminus(span: Span) -> Poles {
   if span.is_live { :up } else { :down }
 }
@@ -139,9 +139,8 @@ pub fn Course.find_trip(
       and safety.runs_the_route(@route, found.steps)
   }
 
-  first = try driving.first_leg(spans, @route[0].span, :up, range_m)
-  var ways: List<Way> = [@way_on_route(first, 0, none, 0, 1)], queue = Queue {}
-  queue.push(ways[0], 0)
+  var ways = @first_ways(spans, range_m), queue = Queue {}
+  for index, way in ways { queue.push(way, index) }
 
   loop {
     invariant is_tree(spans, @route, range_m, ways)
@@ -168,6 +167,15 @@ pub fn Course.find_trip(
       }
     }
   }
+}
+
+fn Course.first_ways(self, spans: [Span], range_m: Range) -> List<Way> {
+  span = @route[0].span
+
+  // A bus that lowers its poles at once could have kept them up as far as the first trouble.
+  rejoins_from = if spans[span].is_live { @next_trouble[0] } else { 1 }
+  driving.first_legs(spans, span, :up, range_m)
+    .map(leg => @way_on_route(leg, 0, none, 0, rejoins_from))
 }
 
 // What driving a leg after this way may count as: a stretch of the route, or part of a detour.

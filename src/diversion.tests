@@ -80,6 +80,12 @@ test "a bus goes out of its way to raise its poles before the terminus" {
   expect driven(spans, [0, 1, 2], 5_000) == [0, 1, 3, 2]
 }
 
+test "a bus lowers its poles on its first span, to take an unwired turn to a marked place" {
+  spans = [Span { ..wire(100, []), turns: [Turn { to: 1, is_wired: false }] }, marked([])]
+  expect driven(spans, [0, 1], 100) == [0, 1]
+  expect driven(spans, [0, 1], 99) is none
+}
+
 test "there's no way if either end of the route is closed" {
   expect driven([closed([1]), wire(100, [])], [0, 1], 5_000) is none
   expect driven([wire(100, [1]), closed([])], [0, 1], 5_000) is none
@@ -100,7 +106,7 @@ test "a trip is one that the model allows, and as good as the model's best if it
     }
 
     trip = found.steps
-    expect model.leg_at_start(spans, route, range_m) == trip[0].leg
+    expect model.legs_at_start(spans, route[0].span, :up, range_m).has(trip[0].leg)
     for at in 1..trip.size {
       expect model.legs_after(spans, trip[at - 1].leg).has(trip[at].leg)
     }

@@ -46,9 +46,13 @@ pub fn can_take(spans: [Span], turn: Turn, before: Poles, after: Poles) -> Bool 
   span.allows(after) and can_set_poles(before, after, turn.is_wired, span.can_raise_poles)
 }
 
-// Drives the span that a bus is already on. Its poles stay up if they are and there's power.
-pub fn first_leg(spans: [Span], span: Size, poles: Poles, battery_m: Range) -> Leg? {
-  drive(spans, span, if spans[span].is_live { poles } else { :down }, battery_m)
+// The ways to drive the span that a bus is already on. It can't raise its poles there, but it may
+// lower them even under a live wire, since the turn at the span's end may be unwired.
+pub fn first_legs(spans: [Span], span: Size, poles: Poles, battery_m: Range) -> List<Leg> {
+  var legs = List<Leg>()
+  if poles == :up and drive(spans, span, :up, battery_m) is some(leg) { legs.push(leg) }
+  if drive(spans, span, :down, battery_m) is some(leg) { legs.push(leg) }
+  legs
 }
 
 pub fn next_leg(spans: [Span], last: Leg, turn: Turn, poles: Poles) -> Leg? {

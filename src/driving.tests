@@ -38,11 +38,17 @@ test "poles can't follow an unwired turn, even to a marked place" {
 test "a closed span stops every bus" {
   closed = Span { ..live, is_closed: true, can_raise_poles: true }
   expect enter(closed, each(Poles.all), each(Poles.all)) is none
-  expect first_leg([closed], 0, each(Poles.all), 500) is none
+  expect first_legs([closed], 0, each(Poles.all), 500).is_empty()
 }
 
 test "a bus lowers its poles on a dead span, and can't raise them partway along a live one" {
-  expect first_leg([dead], 0, :up, 500) == Leg { span: 0, poles: :down, battery_m: 400 }
-  expect first_leg([dead], 0, :up, 0) is none
-  expect first_leg([Span { ..live, can_raise_poles: true }], 0, :down, 500)?.poles == :down
+  lowered = Leg { span: 0, poles: :down, battery_m: 400 }
+  expect first_legs([dead], 0, :up, 500) == [lowered]
+  expect first_legs([dead], 0, :up, 0).is_empty()
+  expect first_legs([Span { ..live, can_raise_poles: true }], 0, :down, 500) == [lowered]
+}
+
+test "a bus may lower its poles on a live first span, if its battery lasts for all of it" {
+  expect first_legs([live], 0, :up, 100).map(leg => leg.poles) == [:up, :down]
+  expect first_legs([live], 0, :up, 99).map(leg => leg.poles) == [:up]
 }

@@ -2,7 +2,7 @@
 // written from the rules, and calls nothing of the program's.
 import random { Rng }
 import ./diversion { Stretch }
-import ./driving { Leg, Span, Turn }
+import ./driving { Leg, Poles, Span, Turn }
 
 // Spans are 1 to 4 m long, so that batteries often run out exactly and costs often tie.
 pub fn random_spans(edit rng: Rng) -> List<Span> {
@@ -64,12 +64,13 @@ pub fn random_route(edit rng: Rng, spans: [Span]) -> List<Stretch> {
   route
 }
 
-pub fn leg_at_start(spans: [Span], route: [Stretch], range_m: Int) -> Leg? {
-  span = route[0].span
-  if spans[span].is_closed { return none }
-  if spans[span].is_live { return Leg { span, poles: :up, battery_m: range_m } }
-  if range_m < spans[span].length_m { return none }
-  Leg { span, poles: :down, battery_m: range_m - spans[span].length_m }
+// Every way to drive the span that a bus is on. It's taken to have come by a wired turn from
+// outside the network, so that this span has the same rules as any other, except that poles can't
+// be raised.
+pub fn legs_at_start(spans: [Span], span: Int, poles: Poles, battery_m: Int) -> List<Leg> {
+  outside = Span { length_m: 1, is_live: true, turns: [Turn { to: span, is_wired: true }] }
+  legs_after(spans + [outside], Leg { span: spans.size, poles, battery_m })
+    .filter(leg => poles == :up or leg.poles == :down)
 }
 
 // A bus partway through a trip, and the last stretch of the route that it served.
@@ -78,8 +79,9 @@ data Progress { leg: Leg, served: Int, is_on_route: Bool }
 // The least cost of any trip, and the most battery that a trip of that cost has left. It lowers the
 // cost of each state that a bus can be in until none changes.
 pub fn best_score(spans: [Span], route: [Stretch], range_m: Int, stop_worth: Int) -> (Int, Int)? {
-  start = Progress { leg: try leg_at_start(spans, route, range_m), served: 0, is_on_route: true }
-  var costs = Map.of_pairs([(start, 0)]), changed: List<Progress> = [start], done = 0
+  var changed = legs_at_start(spans, route[0].span, :up, range_m)
+    .map(leg => Progress { leg, served: 0, is_on_route: true })
+  var costs = Map.of(changed, start => (start, 0)), done = 0
   while changed.get(done) is some(state) {
     done += 1
     var options = List<(Progress, Int)>()
