@@ -33,6 +33,8 @@
 - A route is reported only if one of its spans is closed or has lost its power. It's then reported
   for every vehicle type, including those that couldn't drive it on an ordinary day.
 - Stops are served in the route's order. One that a detour passes out of order counts as missed.
+- Missed stops are listed in the route's order. A stop that a route serves more than once is listed
+  for each call that's missed, even if another is made.
 - Of two trips that are equally good, the one that leaves more battery is chosen.
 - A vehicle has to be able to drive the whole of the span that it's on, and can't raise its poles on
   that span. So one on a closed span is cut off.

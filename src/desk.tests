@@ -89,6 +89,19 @@ test "a bus that has to lower its poles needs a marked place to raise them" {
   })
 }
 
+test "a stop that a route serves twice is listed each time that it's missed, in the route's order" {
+  with_town(eva => {
+    save(
+      eva,
+      "/routes/32",
+      `{"path":[{"span":"ab","stops":["Most"]},{"span":"be","stops":["Úvoz","Most"]},{"span":"ec","stops":["Kopec","Úvoz"]},{"span":"cd"}]}`,
+    )
+    save(eva, "/disruptions/works", `{"closed_streets":["Uvoz"]}`)
+    expect advice(eva.get("/diversions"))[0]
+      == "14Tr diverted: ab bc cd, -700 m, missing [Úvoz, Most, Kopec, Úvoz]"
+  })
+}
+
 test "the dispatcher says how far it's worth going for a stop" {
   with_town(eva => {
     save(

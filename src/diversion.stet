@@ -27,6 +27,7 @@ pub type Course {
   claim every span, stretches in @stretches_on {
     every at in stretches { at < @route.size and @route[at].span == span }
   }
+  claim every at, trouble in @next_trouble { at < trouble }
 
 pub fn Course.of(spans: [Span], route: [Stretch]) -> Course {
   require not route.is_empty()
@@ -82,6 +83,32 @@ spec fn is_tree(spans: [Span], route: [Stretch], range_m: Int, ways: [Way]) -> B
   }
 }
 
+// A way never goes back to a stretch that it has served or given up.
+spec fn goes_forward(way: Way, passed: Int) -> Bool {
+  passed <= way.next <= way.rejoins_from
+    and if way.step.stretch is some(at) { passed <= at < way.next }
+}
+
+spec fn all_go_forward(ways: [Way]) -> Bool {
+  every way in ways {
+    match way.previous {
+      some(previous) => previous < ways.size and goes_forward(way, ways[previous].next)
+      none => goes_forward(way, 0)
+    }
+  }
+}
+
+proof fn forward_is_in_order(trail: [Way], steps: [Step]) {
+  require steps.size == trail.size and every at, way in trail { steps[at] == way.step }
+  require every way in trail { goes_forward(way, 0) }
+  require every at in 1..trail.size { goes_forward(trail[at], trail[at - 1].next) }
+  claim safety.serves_in_order(steps)
+
+  prove every later in 0..trail.size {
+    every earlier in 0..later + 1 { trail[earlier].next <= trail[later].next }
+  }
+}
+
 // Two ways with the same key can go on in the same ways, if their batteries allow.
 type WayKey = (Size, Poles, Size, Bool)
 
@@ -131,26 +158,22 @@ pub fn Course.find_trip(
   stop_worth: StopWorth,
   patience: Size = 300_000,
 ) -> Found? {
-  claim if result is some(found) {
-    (if range_m == 0 { safety.stays_on_live_wire(spans, found.steps) })
-      and safety.battery_lasts(spans, range_m, found.steps)
-      and safety.raises_poles_only_where_marked(spans, found.steps)
-      and safety.keeps_to_open_streets_and_turns(spans, found.steps)
-      and safety.runs_the_route(@route, found.steps)
-  }
+  claim if result is some(found) { safety.is_trip(spans, @route, range_m, found.steps) }
 
   var ways = @first_ways(spans, range_m), queue = Queue {}
   for index, way in ways { queue.push(way, index) }
 
   loop {
-    invariant is_tree(spans, @route, range_m, ways)
+    invariant is_tree(spans, @route, range_m, ways) and all_go_forward(ways)
 
     if ways.size > patience { queue.is_thorough = false }
     index = try queue.pop(ways)
     way = ways[index]
     last = way.step.leg
     if way.step.stretch == @route.size - 1 and last.poles == poles_at_terminus(spans[last.span]) {
-      steps = trail_to(ways, index).map(at => ways[at].step)
+      trail = trail_to(ways, index).map(at => ways[at])
+      steps = trail.map(part => part.step)
+      proof forward_is_in_order(trail, steps)
       proof safety.chain_keeps_the_rules(spans, range_m, steps)
       return Found { steps, is_best: queue.is_thorough }
     }
@@ -187,6 +210,10 @@ fn Course.ways_on(
   length_m: Int,
   stop_worth: StopWorth,
 ) -> List<Way> {
+  claim if way.next <= way.rejoins_from {
+    every longer in result { goes_forward(longer, way.next) }
+  }
+
   claim every longer in result {
     longer.previous == some(index)
       and longer.step.leg == leg

@@ -65,6 +65,12 @@ spec fn is_served(stretch: Int, steps: [Step]) -> Bool {
   any step in steps { step.stretch is some(at) and at == stretch }
 }
 
+spec fn stops_not_served(path: [Stretch], steps: [Step]) -> List<Text> {
+  last = path.last() else return []
+  earlier = stops_not_served(path[..path.size - 1], steps)
+  if is_served(path.size - 1, steps) { earlier } else { earlier + last.stops }
+}
+
 fn describe(wires: Wires, path: [Stretch], found: Found) -> Trip {
   claim result.legs.size == found.steps.size
   claim every at, leg in result.legs {
@@ -82,6 +88,9 @@ fn describe(wires: Wires, path: [Stretch], found: Found) -> Trip {
     any at, stretch in path { stretch.stops.has(stop) and not is_served(at, found.steps) }
   }
 
+  // They're in the route's order, and one is there as many times as it's missed.
+  claim result.missed_stops == stops_not_served(path, found.steps)
+
   Found { steps, is_best } = found
   driven_m = steps.sum(step => wires.spans[step.leg.span].length_m)
   route_m = path.sum(stretch => wires.spans[stretch.span].length_m)
@@ -97,9 +106,13 @@ fn describe(wires: Wires, path: [Stretch], found: Found) -> Trip {
 }
 
 fn missed_stops(path: [Stretch], steps: [Step]) -> List<Text> {
+  claim result == stops_not_served(path, steps)
+
   served = Set.of(steps.filter_map(step => step.stretch))
   var missed = List<Text>()
   for at, stretch in path {
+    invariant missed == stops_not_served(path[..at], steps)
+
     if not served.has(at) { missed.extend(stretch.stops) }
   }
 

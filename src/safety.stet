@@ -5,6 +5,16 @@ import ./driving { Leg, Span }
 
 // ## The rules
 
+pub spec fn is_trip(spans: [Span], route: [Stretch], range_m: Int, steps: [Step]) -> Bool {
+  (if range_m == 0 { stays_on_live_wire(spans, steps) })
+    and battery_lasts(spans, range_m, steps)
+    and raises_poles_only_where_marked(spans, steps)
+    and keeps_to_open_streets_and_turns(spans, steps)
+    and runs_the_route(route, steps)
+    and serves_in_order(steps)
+    and ends_ready(spans, steps)
+}
+
 // Every span is driven with the poles up, under a wire that has power.
 pub spec fn stays_on_live_wire(spans: [Span], steps: [Step]) -> Bool {
   every step in steps { step.leg.poles == :up and is_live(spans, step.leg) }
@@ -34,6 +44,23 @@ pub spec fn runs_the_route(route: [Stretch], steps: [Step]) -> Bool {
     and steps[0].stretch == some(0)
     and (steps[steps.size - 1].stretch is some(last) and last == route.size - 1)
     and (every step in steps { serves_what_it_drives(route, step) })
+}
+
+// It serves the route's stretches in the route's order, and none of them twice.
+pub spec fn serves_in_order(steps: [Step]) -> Bool {
+  every later in 0..steps.size {
+    every earlier in 0..later {
+      if steps[earlier].stretch is some(first) and steps[later].stretch is some(second) {
+        first < second
+      }
+    }
+  }
+}
+
+// Its poles are up at the end if there's a live wire there.
+pub spec fn ends_ready(spans: [Span], steps: [Step]) -> Bool {
+  steps.size > 0
+    and (steps[steps.size - 1].leg.poles == :up or not is_live(spans, steps[steps.size - 1].leg))
 }
 
 // ## Their terms
