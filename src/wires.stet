@@ -10,24 +10,57 @@ pub type Wires {
   pub readonly records: List<network.Span>,
   indexes: Map<Name, Size>,
 }
+  claim @spans.size == @records.size and is_index(@indexes, @records)
+
+// It finds each record by its name, and so no two have the same one.
+spec fn is_index(indexes: Map<Name, Size>, records: [network.Span]) -> Bool {
+  (every name, at in indexes { at < records.size and records[at].name == name })
+    and (every at, record in records { indexes.get(record.name) is some(found) and found == at })
+}
+
+// The spans and turns are just those that were recorded, as the outage leaves them.
+pub spec fn Wires.are_of(
+  self,
+  records: [network.Span],
+  connections: [Connection],
+  outage: Outage,
+) -> Bool {
+  @records == records
+    and @spans.size == records.size
+    and (every index, span in @spans { is_as_recorded(span, records[index], outage) })
+    and (every index, span in @spans {
+      every turn in span.turns {
+        any connection in connections { is_turn_for(connection, index, turn, records) }
+      }
+    })
+    and (every connection in connections {
+      any index, span in @spans {
+        any turn in span.turns { is_turn_for(connection, index, turn, records) }
+      }
+    })
+}
 
 pub fn Wires.of(records: [network.Span], connections: [Connection], outage: Outage) -> Wires {
-  claim result.records == records and result.spans.size == records.size
-  claim every index, span in result.spans { is_as_recorded(span, records[index], outage) }
-  claim every index, span in result.spans {
-    every turn in span.turns { is_recorded(turn, index, records, connections) }
-  }
+  claim result.are_of(records, connections, outage)
 
   var indexes = Map<Name, Size>(), turns = List.filled(records.size, List<Turn>())
   for index, record in records {
-    invariant every name, at in indexes { at < records.size and records[at].name == name }
+    invariant is_index(indexes, records[..index])
 
+    if indexes.has(record.name) { panic("a span's name is its primary key") }
     indexes[record.name] = index
   }
 
-  for connection in connections {
+  for done, connection in connections {
     invariant every from, onward in turns {
-      every turn in onward { is_recorded(turn, from, records, connections) }
+      every turn in onward {
+        any recorded in connections { is_turn_for(recorded, from, turn, records) }
+      }
+    }
+
+    invariant every recorded in connections[..done] {
+      indexes.get(recorded.from_span) is some(from)
+        and any turn in turns[from] { is_turn_for(recorded, from, turn, records) }
     }
 
     turn = Turn { to: indexes[connection.to_span], is_wired: connection.is_wired }
@@ -66,20 +99,23 @@ spec fn is_as_recorded(span: driving.Span, record: network.Span, outage: Outage)
     and span.is_live == (fields.section is some(section) and not outage.dead_sections.has(section))
 }
 
-spec fn is_recorded(
-  turn: Turn,
+spec fn is_turn_for(
+  connection: Connection,
   from: Int,
+  turn: Turn,
   records: [network.Span],
-  connections: [Connection],
 ) -> Bool {
-  0 <= from < records.size and turn.to < records.size and any connection in connections {
-    connection.from_span == records[from].name
-      and connection.to_span == records[turn.to].name
-      and connection.is_wired == turn.is_wired
-  }
+  0 <= from < records.size
+    and turn.to < records.size
+    and connection.from_span == records[from].name
+    and connection.to_span == records[turn.to].name
+    and connection.is_wired == turn.is_wired
 }
 
 pub fn Wires.index_of(self, span: Name) -> Size {
+  claim result < @records.size
+  claim every index, record in @records { (record.name == span) == (index == result) }
+
   @indexes.get(span) else panic("a foreign key keeps each span that a record names")
 }
 
