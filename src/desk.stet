@@ -46,20 +46,43 @@ fn Records.load(edit tx: Tx) -> Records {
   }
 }
 
+// Whether this is a true report on these records, with this outage in force.
+spec fn Records.is_answer(self, outage: Outage, sent: Report) -> Bool {
+  any today: Wires {
+    today.are_of(@spans, @connections, outage)
+      and route_reports.cover(today, @routes, @vehicle_types, sent.routes)
+  }
+}
+
+spec fn Records.is_preview(self, planned: Outage, sent: Report) -> Bool {
+  any both: Outage { both.is_sum_of(@outage, planned) and @is_answer(both, sent) }
+}
+
 fn Records.report(self, stop_worth: StopWorth) -> Report {
+  claim @is_answer(@outage, result)
+
   today = Wires.of(@spans, @connections, @outage)
   Report {
-    routes: @routes.filter_map(
-      route => route_reports.report(today, route, @vehicle_types, stop_worth)
-    ),
+    routes: route_reports.reports(today, @routes, @vehicle_types, stop_worth),
     cut_off: cut_off.vehicles(today, @vehicles_out),
   }
 }
 
-// The search runs after the snapshot has ended, so that it holds neither a connection nor the core.
-fn show_diversions(_: Dispatcher, request: http.Request, preferences: Preferences) -> Report {
-  records = db.snapshot(tx => Records.load(edit tx))
+// This runs after the snapshot has ended, so that it holds neither a connection nor the core.
+fn answer(request: http.Request, records: Records, preferences: Preferences) -> Report {
+  claim if succeeds { records.is_answer(records.outage, result) }
+
   request.compute(() => records.report(preferences.stop_worth_m))
+}
+
+fn show_diversions(_: Dispatcher, request: http.Request, preferences: Preferences) -> Report {
+  claim if succeeds {
+    any Records.load(_) returned loaded { loaded.is_answer(loaded.outage, result) }
+  }
+
+  records = db.snapshot(tx => Records.load(edit tx))
+  prove any Records.load(_) returned loaded { identical(loaded, records) }
+  answer(request, records, preferences)
 }
 
 // Answers as if this outage were in force as well as the others.
@@ -69,11 +92,20 @@ fn preview(
   preferences: Preferences,
   planned: Outage,
 ) -> Report {
+  claim if succeeds {
+    any Records.load(_) returned loaded { loaded.is_preview(planned, result) }
+  }
+
   var records = db.snapshot(tx => {
     planned.check_names(edit tx)
     Records.load(edit tx)
   })
 
+  spec saved = records
+  prove any Records.load(_) returned loaded { identical(loaded, saved) }
   records.outage.add(planned)
-  request.compute(() => records.report(preferences.stop_worth_m))
+  sent = answer(request, records, preferences)
+  prove saved.is_answer(records.outage, sent)
+  prove saved.is_preview(planned, sent)
+  sent
 }

@@ -23,7 +23,15 @@ pub data Outage is Json {
   dead_sections: List<Name> = [],
 }
 
+pub spec fn Outage.is_sum_of(self, first: Outage, second: Outage) -> Bool {
+  @closed_streets == first.closed_streets + second.closed_streets
+    and @closed_spans == first.closed_spans + second.closed_spans
+    and @dead_sections == first.dead_sections + second.dead_sections
+}
+
 pub fn Outage.add(edit self, other: Outage) {
+  claim @is_sum_of(old self, other)
+
   @closed_streets.extend(other.closed_streets)
   @closed_spans.extend(other.closed_spans)
   @dead_sections.extend(other.dead_sections)

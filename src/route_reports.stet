@@ -5,6 +5,7 @@ import ./diversion { Course, Found, Step, StopWorth, Stretch }
 import ./driving { Poles }
 import ./fleet { VehicleType }
 import ./names { Name }
+import ./safety
 import ./wires { Wires }
 
 pub data RouteReport is Json {
@@ -28,56 +29,62 @@ pub data Leg is Json {
   battery_left_m: Int,
 }
 
-// Returns none for a route that the outage doesn't touch.
-pub fn report(
+pub fn reports(
   wires: Wires,
-  route: Route,
+  routes: [Route],
   types: [VehicleType],
   stop_worth: StopWorth,
-) -> RouteReport? {
-  disrupted_spans =
-    route.path.map(stretch => stretch.span).filter(span => wires.is_disrupted(wires.index_of(span)))
+) -> List<RouteReport> {
+  claim cover(wires, routes, types, result)
+
+  routes.filter_map(route => report(wires, route, types, stop_worth))
+}
+
+// Returns none for a route that the outage doesn't touch.
+fn report(wires: Wires, route: Route, types: [VehicleType], stop_worth: StopWorth) -> RouteReport? {
+  claim (result is not none) == is_touched(wires, route)
+  claim if result is some(sent) { is_report_on(wires, route, types, sent) }
+
+  disrupted_spans = route.path.map(stretch => stretch.span).filter(span => wires.is_disrupted(span))
   if disrupted_spans.is_empty() { return none }
 
-  path = route.path.map(stretch => Stretch {
-    span: wires.index_of(stretch.span),
-    stops: stretch.stops.map(stop => Text(stop)),
-  })
-
-  course = Course.of(wires.spans, path)
-  vehicle_types = types.map(vehicle_type => {
-    found = course.find_trip(wires.spans, vehicle_type.battery_range_m, stop_worth)
-      else return Advice { vehicle_type: vehicle_type.name, outcome: :no_way, trip: none }
-
-    keeps_route =
-      found.steps.size == path.size and found.steps.all(step => step.stretch is not none)
-    Advice {
-      vehicle_type: vehicle_type.name,
-      outcome: if keeps_route { :keeps_route } else { :diverted },
-      trip: describe(wires, path, found),
-    }
-  })
-
+  course = Course.of(wires.spans, path_of(wires, route))
+  vehicle_types = types.map(vehicle_type => advise(wires, course, vehicle_type, stop_worth))
   RouteReport { route: route.name, disrupted_spans, vehicle_types }
 }
 
-spec fn is_served(stretch: Int, steps: [Step]) -> Bool {
-  any step in steps { step.stretch is some(at) and at == stretch }
+fn path_of(wires: Wires, route: Route) -> List<Stretch> {
+  claim is_path_of(wires, route, result)
+
+  route.path.map(stretch => Stretch {
+    span: wires.index_of(stretch.span),
+    stops: stretch.stops.map(stop => Text(stop)),
+  })
 }
 
-spec fn stops_not_served(path: [Stretch], steps: [Step]) -> List<Text> {
-  last = path.last() else return []
-  earlier = stops_not_served(path[..path.size - 1], steps)
-  if is_served(path.size - 1, steps) { earlier } else { earlier + last.stops }
+fn advise(
+  wires: Wires,
+  course: Course,
+  vehicle_type: VehicleType,
+  stop_worth: StopWorth,
+) -> Advice {
+  claim is_advice_for(wires, course.route, vehicle_type, result)
+
+  found = course.find_trip(wires.spans, vehicle_type.battery_range_m, stop_worth)
+    else return Advice { vehicle_type: vehicle_type.name, outcome: :no_way, trip: none }
+
+  keeps_route =
+    found.steps.size == course.route.size and found.steps.all(step => step.stretch is not none)
+  proof one_step_each(found.steps)
+  Advice {
+    vehicle_type: vehicle_type.name,
+    outcome: if keeps_route { :keeps_route } else { :diverted },
+    trip: describe(wires, course.route, found),
+  }
 }
 
 fn describe(wires: Wires, path: [Stretch], found: Found) -> Trip {
-  claim result.legs.size == found.steps.size
-  claim every at, leg in result.legs {
-    leg.span == wires.records[found.steps[at].leg.span].name
-      and leg.poles == found.steps[at].leg.poles
-      and leg.battery_left_m == found.steps[at].leg.battery_m
-  }
+  claim shows(wires, path, found.steps, result)
 
   // A stop is reported if the trip doesn't serve its stretch, and only then.
   claim every at, stretch in path {
@@ -87,9 +94,6 @@ fn describe(wires: Wires, path: [Stretch], found: Found) -> Trip {
   claim every stop in result.missed_stops {
     any at, stretch in path { stretch.stops.has(stop) and not is_served(at, found.steps) }
   }
-
-  // They're in the route's order, and one is there as many times as it's missed.
-  claim result.missed_stops == stops_not_served(path, found.steps)
 
   Found { steps, is_best } = found
   driven_m = steps.sum(step => wires.spans[step.leg.span].length_m)
@@ -117,4 +121,116 @@ fn missed_stops(path: [Stretch], steps: [Step]) -> List<Text> {
   }
 
   missed
+}
+
+// ## What a report promises
+
+// Every route that the outage touches is reported on, and no other.
+pub spec fn cover(
+  wires: Wires,
+  routes: [Route],
+  types: [VehicleType],
+  sent: [RouteReport],
+) -> Bool {
+  touched = routes.filter(route => is_touched(wires, route))
+  sent.size == touched.size
+    and every at, route in touched { is_report_on(wires, route, types, sent[at]) }
+}
+
+spec fn is_touched(wires: Wires, route: Route) -> Bool {
+  any stretch in route.path { wires.has_lost(stretch.span) }
+}
+
+// It has advice for each vehicle type, in the types' order.
+spec fn is_report_on(wires: Wires, route: Route, types: [VehicleType], sent: RouteReport) -> Bool {
+  sent.route == route.name
+    and sent.disrupted_spans
+      == route.path.map(stretch => stretch.span).filter(span => wires.has_lost(span))
+    and sent.vehicle_types.size == types.size
+    and any path: List<Stretch> {
+      is_path_of(wires, route, path)
+        and every at, advice in sent.vehicle_types { is_advice_for(wires, path, types[at], advice) }
+    }
+}
+
+spec fn is_path_of(wires: Wires, route: Route, path: [Stretch]) -> Bool {
+  path.size == route.path.size and every at, stretch in path {
+    stretch.span < wires.records.size
+      and wires.records[stretch.span].name == route.path[at].span
+      and stretch.stops == route.path[at].stops
+  }
+}
+
+// What's shown is a trip that keeps every rule, on this type's own range.
+spec fn is_advice_for(
+  wires: Wires,
+  path: [Stretch],
+  vehicle_type: VehicleType,
+  advice: Advice,
+) -> Bool {
+  advice.vehicle_type == vehicle_type.name and match advice.trip {
+    none => advice.outcome == :no_way
+    some(trip) => any steps: List<Step> {
+      safety.is_trip(wires.spans, path, vehicle_type.battery_range_m, steps)
+        and shows(wires, path, steps, trip)
+        and advice.outcome == if is_the_route(path, steps) { :keeps_route } else { :diverted }
+    }
+  }
+}
+
+spec fn is_the_route(path: [Stretch], steps: [Step]) -> Bool {
+  steps.size == path.size
+    and every at, step in steps { step.stretch is some(served) and served == at }
+}
+
+spec fn shows(wires: Wires, path: [Stretch], steps: [Step], trip: Trip) -> Bool {
+  trip.legs.size == steps.size
+    and (every at, leg in trip.legs { shows_step(wires, steps[at], leg) })
+    and trip.missed_stops == stops_not_served(path, steps)
+    and trip.added_m
+      == steps.sum(step => length_of(wires, step.leg.span))
+        - path.sum(stretch => length_of(wires, stretch.span))
+}
+
+spec fn shows_step(wires: Wires, step: Step, leg: Leg) -> Bool {
+  wires.records.get(step.leg.span) is some(record)
+    and leg.span == record.name
+    and leg.street == record.fields.value.street
+    and leg.is_detour == (step.stretch is none)
+    and leg.poles == step.leg.poles
+    and leg.battery_left_m == step.leg.battery_m
+}
+
+spec fn length_of(wires: Wires, span: Int) -> Int {
+  if 0 <= span < wires.spans.size { wires.spans[span].length_m } else { 0 }
+}
+
+// They're in the route's order, and a stop is there as many times as it's missed.
+spec fn stops_not_served(path: [Stretch], steps: [Step]) -> List<Text> {
+  last = path.last() else return []
+  earlier = stops_not_served(path[..path.size - 1], steps)
+  if is_served(path.size - 1, steps) { earlier } else { earlier + last.stops }
+}
+
+spec fn is_served(stretch: Int, steps: [Step]) -> Bool {
+  any step in steps { step.stretch is some(at) and at == stretch }
+}
+
+// Steps that serve as many stretches as there are, in order, serve each in turn.
+proof fn one_step_each(steps: [Step]) {
+  require safety.serves_in_order(steps)
+  claim if every step in steps { step.stretch is some(served) and served < steps.size } {
+    every at, step in steps { step.stretch is some(served) and served == at }
+  }
+
+  if every step in steps { step.stretch is some(served) and served < steps.size } {
+    prove every at in 0..steps.size { steps[at].stretch is some(served) and served >= at }
+    prove every back in 0..steps.size {
+      steps[steps.size - 1 - back].stretch is some(served) and served < steps.size - back
+    }
+
+    prove every at in 0..steps.size { steps[at].stretch is some(served) and served <= at } by {
+      prove steps[steps.size - 1 - (steps.size - 1 - at)].stretch == steps[at].stretch
+    }
+  }
 }

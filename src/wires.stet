@@ -119,8 +119,20 @@ pub fn Wires.index_of(self, span: Name) -> Size {
   @indexes.get(span) else panic("a foreign key keeps each span that a record names")
 }
 
-// Whether the outage has closed the span or cut its power.
-pub fn Wires.is_disrupted(self, index: Size) -> Bool {
+// Whether the outage has closed the span with this name, or cut its power.
+pub spec fn Wires.has_lost(self, span: Name) -> Bool {
+  any index, record in @records {
+    record.name == span
+      and index < @spans.size
+      and (@spans[index].is_closed
+        or (record.fields.value.section is not none and not @spans[index].is_live))
+  }
+}
+
+pub fn Wires.is_disrupted(self, span: Name) -> Bool {
+  claim result == @has_lost(span)
+
+  index = @index_of(span)
   is_wired = @records[index].fields.value.section is not none
   @spans[index].is_closed or (is_wired and not @spans[index].is_live)
 }
