@@ -1,38 +1,148 @@
 // Whether a bus can get somewhere at all. One search backward from the goal answers that for every
 // span and every battery.
-import graph
-import ./driving { Leg, Poles, Span }
+//
+// It's Dijkstra's search. The graph library has one too, but its claims don't rule out a path that
+// goes round a wired loop for ever, so they can't show that a bus gets there.
+part proofs/reach
+
+import ./driving { Leg, Poles, Span, Turn }
+import ./safety { Drive }
 
 // The end of a span, and how a bus's poles are as it gets there.
 pub data Arrival { span: Size, poles: Poles }
 
 fn Arrival.node(self) -> Int { 2 * @span + Int(@poles) }
 
-pub type Reach { least_battery: graph.ShortestPaths }
+// A bus that has just driven this leg can go on to one of the goals by the rules, or is at one.
+pub spec fn can_reach(spans: [Span], goals: [Arrival], leg: Leg) -> Bool {
+  any drive: Drive {
+    drive.keeps_the_rules(spans) and drive.legs[0] == leg and ends_at(drive, goals)
+  }
+}
+
+pub spec fn ends_at(drive: Drive, goals: [Arrival]) -> Bool {
+  drive.legs.last() is some(last) and goals.has(Arrival { span: last.span, poles: last.poles })
+}
+
+// For each arrival, the least battery that gets a bus from there to a goal.
+pub type Reach { least_battery: List<Int?> }
+
+pub spec fn Reach.is_of(self, spans: [Span], goals: [Arrival]) -> Bool {
+  every leg: Leg {
+    suffices(@least_battery, leg) == can_reach(spans, goals, leg)
+  }
+}
 
 pub fn Reach.of(spans: [Span], goals: [Arrival]) -> Reach {
-  var backward = List<(Int, Int)>(), battery_uses = List<u32>()
+  claim result.is_of(spans, goals)
+
+  entrances = entrances_of(spans)
+  var search = Search { least: List.filled(2 * spans.size, none) }
+  for done, goal in goals {
+    invariant is_sound(spans, goals, search.least)
+    invariant has_goals(search.least, goals[..done])
+    invariant is_under_way(spans, search)
+
+    proof goal_is_reached(spans, goals, goal)
+    search.offer(goal, 0)
+  }
+
+  loop {
+    invariant is_sound(spans, goals, search.least)
+    invariant has_goals(search.least, goals)
+    invariant is_under_way(spans, search)
+
+    spec before = search
+    (needed, later) = search.waiting.pop((a, b) => a.0 < b.0) else break
+    if search.least[later.node()] != some(needed) { continue }
+    spec popped = search
+    search.step_back(spans, entrances[later.span], later, needed, proof_only(goals))
+    proof stays_under_way(spans, before, popped, search, later, needed)
+  }
+
+  proof finished_search_is_exact(spans, goals, search.least)
+  Reach { least_battery: search.least }
+}
+
+pub fn Reach.is_within(self, leg: Leg) -> Bool {
+  claim result == suffices(@least_battery, leg)
+
+  arrival = Arrival { span: leg.span, poles: leg.poles }
+  @least_battery[arrival.node()] is some(needed) and needed <= leg.battery_m
+}
+
+// A turn, as it's seen from the span that it leads to.
+data Entrance { from: Size, turn: Turn }
+
+fn entrances_of(spans: [Span]) -> List<List<Entrance>> {
+  claim result.size == spans.size
+  claim every to, entrances in result { are_entrances_to(spans, to, entrances) }
+
+  var entrances = List.filled(spans.size, List<Entrance>())
   for from, span in spans {
-    for turn in span.turns {
-      for before in Poles.all {
-        for after in Poles.all {
-          if not driving.can_take(spans, turn, before, after) { continue }
-          later = Arrival { span: turn.to, poles: after }
-          backward.push((later.node(), Arrival { span: from, poles: before }.node()))
-          battery_uses.push(u32(spans[turn.to].battery_use(after)))
-        }
-      }
+    invariant are_real(spans, entrances)
+    invariant every earlier in 0..from { has_turns(entrances, earlier, spans[earlier].turns) }
+
+    for done, turn in span.turns {
+      invariant are_real(spans, entrances)
+      invariant every earlier in 0..from { has_turns(entrances, earlier, spans[earlier].turns) }
+      invariant has_turns(entrances, from, span.turns[..done])
+
+      entrances[turn.to].push(Entrance { from, turn })
     }
   }
 
-  moves = graph.Network.from_edges(2 * spans.size, backward) else panic("a turn leads to a span")
-
-  // allow(slow-guard): The goals are checked once for a whole search.
-  Reach { least_battery: moves.shortest_paths(goals.map(goal => goal.node()), battery_uses) }
+  entrances
 }
 
-// Whether a bus that has just driven this leg can go on to one of the goals, or is at one.
-pub fn Reach.is_within(self, leg: Leg) -> Bool {
-  arrival = Arrival { span: leg.span, poles: leg.poles }
-  @least_battery.cost(arrival.node()) is some(needed) and needed <= leg.battery_m
+type Search {
+  least: List<Int?>,
+  waiting: Heap<(Int, Arrival)> = Heap(),  // Those that it has yet to step back from.
+}
+
+// Notes that this much battery is enough from this arrival, unless less is known to be.
+fn Search.offer(edit self, arrival: Arrival, needed: Int) {
+  claim only_improves(old self, self)
+  claim needs_at_most(@least, arrival, needed)
+  claim every other: Arrival {
+    need(@least, other) == need((old self).least, other)
+      or (other == arrival and need(@least, other) == some(needed))
+  }
+
+  if @least[arrival.node()] is some(known) and known <= needed { return }
+  @least[arrival.node()] = needed
+  @waiting.push((needed, arrival), (a, b) => a.0 < b.0)
+}
+
+// Offers each arrival from which a bus can get to this one in a single leg.
+fn Search.step_back(
+  edit self,
+  spans: [Span],
+  entrances: [Entrance],
+  later: Arrival,
+  needed: Int,
+  goals: ProofOnly<List<Arrival>>,
+) {
+  proved require are_entrances_to(spans, later.span, entrances)
+  proved require is_sound(spans, goals, @least) and is_enough(spans, goals, later, needed)
+  claim is_sound(spans, goals, @least)
+  claim only_improves(old self, self)
+  claim has_stepped_back(spans, @least, later, needed)
+
+  with_leg = needed + spans[later.span].battery_use(later.poles)
+  for done, entrance in entrances {
+    invariant is_sound(spans, goals, @least)
+    invariant only_improves(old self, self)
+    invariant every seen in entrances[..done] {
+      has_offered(spans, @least, seen, :up, later, with_leg)
+        and has_offered(spans, @least, seen, :down, later, with_leg)
+    }
+
+    for poles in Poles.all {
+      if not driving.can_take(spans, entrance.turn, poles, later.poles) { continue }
+      earlier = Arrival { span: entrance.from, poles }
+      proof one_leg_earlier(spans, goals, earlier, later, needed)
+      @offer(earlier, with_leg)
+    }
+  }
 }

@@ -131,3 +131,12 @@ pub proof fn chain_keeps_the_rules(spans: [Span], range_m: Int, steps: [Step]) {
     steps[at].leg.battery_m == range_m - meters_off_wire(spans, steps[..at + 1])
   }
 }
+
+// ## Drives
+
+// Any legs that a bus might drive, one after another. There's no limit on how many.
+pub spec data Drive { legs: List<Leg> }
+
+pub spec fn Drive.keeps_the_rules(self, spans: [Span]) -> Bool {
+  @legs.size > 0 and every at in 1..@legs.size { follows(spans, @legs[at - 1], @legs[at]) }
+}
