@@ -51,6 +51,7 @@ spec fn Records.is_answer(self, outage: Outage, sent: Report) -> Bool {
   any today: Wires {
     today.are_of(@spans, @connections, outage)
       and route_reports.cover(today, @routes, @vehicle_types, sent.routes)
+      and cut_off.are_listed(today, @vehicles_out, sent.cut_off)
   }
 }
 
