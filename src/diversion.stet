@@ -29,9 +29,20 @@ pub type Course {
   }
   claim every at, trouble in @next_trouble { at < trouble }
 
+// It was worked out for these spans.
+pub spec fn Course.is_on(self, spans: [Span]) -> Bool {
+  @route.last() is some(last)
+    and last.span < spans.size
+    and @to_end.is_of(spans, terminus(spans, last.span))
+}
+
+spec fn terminus(spans: [Span], span: Size) -> List<Arrival> {
+  [Arrival { span, poles: if span < spans.size and spans[span].is_live { :up } else { :down } }]
+}
+
 pub fn Course.of(spans: [Span], route: [Stretch]) -> Course {
   require not route.is_empty()
-  claim result.route == route
+  claim result.route == route and result.is_on(spans)
 
   var stops_before: List<Int> = [0], stretches_on = Map<Size, List<Size>>()
   for at, stretch in route {
@@ -158,8 +169,11 @@ pub fn Course.find_trip(
   stop_worth: StopWorth,
   patience: Size = 300_000,
 ) -> Found? {
+  proved require @is_on(spans)
   claim if result is some(found) { safety.is_trip(spans, @route, range_m, found.steps) }
+  claim if result is none { safety.has_no_trip(spans, @route, range_m) }
 
+  if not @has_trip(spans, range_m) { return none }
   var ways = @first_ways(spans, range_m), queue = Queue {}
   for index, way in ways { queue.push(way, index) }
 
@@ -167,7 +181,7 @@ pub fn Course.find_trip(
     invariant is_tree(spans, @route, range_m, ways) and all_go_forward(ways)
 
     if ways.size > patience { queue.is_thorough = false }
-    index = try queue.pop(ways)
+    index = queue.pop(ways) else panic("a bus that can reach the route's end has a trip")
     way = ways[index]
     last = way.step.leg
     if way.step.stretch == @route.size - 1 and last.poles == poles_at_terminus(spans[last.span]) {
@@ -189,6 +203,56 @@ pub fn Course.find_trip(
         }
       }
     }
+  }
+}
+
+// A circular route starts at its own goal, so this asks about a trip's second leg.
+fn Course.has_trip(self, spans: [Span], range_m: Range) -> Bool {
+  proved require @is_on(spans)
+  claim result or safety.has_no_trip(spans, @route, range_m)
+
+  starts = driving.first_legs(spans, @route[0].span, :up, range_m)
+  prove every steps: List<Step> {
+    if safety.is_trip(spans, @route, range_m, steps) {
+      starts.has(steps[0].leg)
+        and (@route.size == 1
+          or can_go_on(spans, terminus(spans, @route[@route.size - 1].span), steps[0].leg))
+    }
+  } by {
+    trip_reaches_terminus(spans, @route, range_m, steps)
+  }
+
+  starts.any(first => @route.size == 1 or @goes_on_from(spans, first))
+}
+
+fn Course.goes_on_from(self, spans: [Span], first: Leg) -> Bool {
+  proved require @is_on(spans)
+  claim if can_go_on(spans, terminus(spans, @route[@route.size - 1].span), first) { result }
+
+  spans[first.span].turns.any(turn => Poles.all.any(poles => {
+    driving.next_leg(spans, first, turn, poles) is some(second) and @to_end.is_within(second)
+  }))
+}
+
+spec fn can_go_on(spans: [Span], goals: [Arrival], first: Leg) -> Bool {
+  any second: Leg {
+    safety.follows(spans, first, second) and reach.can_reach(spans, goals, second)
+  }
+}
+
+proof fn trip_reaches_terminus(spans: [Span], route: [Stretch], range_m: Int, steps: [Step]) {
+  require safety.is_trip(spans, route, range_m, steps)
+  claim steps[0].leg.span == route[0].span and safety.is_sound(spans, range_m, steps[0].leg)
+  claim route.size == 1
+    or can_go_on(spans, terminus(spans, route[route.size - 1].span), steps[0].leg)
+
+  safety.trip_is_a_chain(spans, route, range_m, steps)
+  if route.size > 1 {
+    goals = terminus(spans, route[route.size - 1].span)
+    drive = safety.Drive { legs: steps[1..].map(step => step.leg) }
+    reach.drive_shows_reach(spans, goals, drive)
+    prove safety.follows(spans, steps[0].leg, steps[1].leg)
+      and reach.can_reach(spans, goals, steps[1].leg)
   }
 }
 

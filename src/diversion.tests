@@ -86,6 +86,11 @@ test "a bus lowers its poles on its first span, to take an unwired turn to a mar
   expect driven(spans, [0, 1], 99) is none
 }
 
+test "a circular route has to be driven round, though it starts where it ends" {
+  expect driven([wire(100, [1, 2]), closed([0]), wire(300, [0])], [0, 1, 0], 0) == [0, 2, 0]
+  expect driven([wire(100, [1]), closed([0])], [0, 1, 0], 5_000) is none
+}
+
 test "there's no way if either end of the route is closed" {
   expect driven([closed([1]), wire(100, [])], [0, 1], 5_000) is none
   expect driven([wire(100, [1]), closed([])], [0, 1], 5_000) is none

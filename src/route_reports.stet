@@ -68,6 +68,7 @@ fn advise(
   vehicle_type: VehicleType,
   stop_worth: StopWorth,
 ) -> Advice {
+  proved require course.is_on(wires.spans)
   claim is_advice_for(wires, course.route, vehicle_type, result)
 
   found = course.find_trip(wires.spans, vehicle_type.battery_range_m, stop_worth)
@@ -161,7 +162,7 @@ spec fn is_path_of(wires: Wires, route: Route, path: [Stretch]) -> Bool {
   }
 }
 
-// What's shown is a trip that keeps every rule, on this type's own range.
+// What's shown is a trip that keeps every rule, on this type's own range. If none is, there's none.
 spec fn is_advice_for(
   wires: Wires,
   path: [Stretch],
@@ -170,6 +171,7 @@ spec fn is_advice_for(
 ) -> Bool {
   advice.vehicle_type == vehicle_type.name and match advice.trip {
     none => advice.outcome == :no_way
+      and safety.has_no_trip(wires.spans, path, vehicle_type.battery_range_m)
     some(trip) => any steps: List<Step> {
       safety.is_trip(wires.spans, path, vehicle_type.battery_range_m, steps)
         and shows(wires, path, steps, trip)

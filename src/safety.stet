@@ -7,6 +7,7 @@ import ./driving { Leg, Span }
 
 pub spec fn is_trip(spans: [Span], route: [Stretch], range_m: Int, steps: [Step]) -> Bool {
   (if range_m == 0 { stays_on_live_wire(spans, steps) })
+    and poles_are_down_off_live_wire(spans, steps)
     and battery_lasts(spans, range_m, steps)
     and raises_poles_only_where_marked(spans, steps)
     and keeps_to_open_streets_and_turns(spans, steps)
@@ -15,9 +16,18 @@ pub spec fn is_trip(spans: [Span], route: [Stretch], range_m: Int, steps: [Step]
     and ends_ready(spans, steps)
 }
 
+pub spec fn has_no_trip(spans: [Span], route: [Stretch], range_m: Int) -> Bool {
+  every steps: List<Step> { not is_trip(spans, route, range_m, steps) }
+}
+
 // Every span is driven with the poles up, under a wire that has power.
 pub spec fn stays_on_live_wire(spans: [Span], steps: [Step]) -> Bool {
   every step in steps { step.leg.poles == :up and is_live(spans, step.leg) }
+}
+
+// Poles that stayed up through a dead span would get back on the wire without a marked place.
+pub spec fn poles_are_down_off_live_wire(spans: [Span], steps: [Step]) -> Bool {
+  every step in steps { step.leg.poles == :down or is_live(spans, step.leg) }
 }
 
 // After each span, the range that's shown is what the meters driven off the wire have left of it,
@@ -123,12 +133,27 @@ pub spec fn is_chain(spans: [Span], range_m: Int, steps: [Step]) -> Bool {
 pub proof fn chain_keeps_the_rules(spans: [Span], range_m: Int, steps: [Step]) {
   require is_chain(spans, range_m, steps)
   claim if range_m == 0 { stays_on_live_wire(spans, steps) }
+  claim poles_are_down_off_live_wire(spans, steps)
   claim battery_lasts(spans, range_m, steps)
   claim raises_poles_only_where_marked(spans, steps)
   claim keeps_to_open_streets_and_turns(spans, steps)
 
   prove every at in 0..steps.size {
     steps[at].leg.battery_m == range_m - meters_off_wire(spans, steps[..at + 1])
+  }
+}
+
+pub proof fn trip_is_a_chain(spans: [Span], route: [Stretch], range_m: Int, steps: [Step]) {
+  require is_trip(spans, route, range_m, steps)
+  claim is_chain(spans, range_m, steps)
+
+  prove every at in 0..steps.size {
+    meters_off_wire(spans, steps[..at + 1])
+      == meters_off_wire(spans, steps[..at]) + off_wire(spans, steps[at].leg)
+  }
+
+  prove every at in 1..steps.size {
+    steps[at].leg.battery_m == steps[at - 1].leg.battery_m - off_wire(spans, steps[at].leg)
   }
 }
 

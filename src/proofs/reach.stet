@@ -83,7 +83,7 @@ spec fn is_sound(spans: [Span], goals: [Arrival], least: [Int?]) -> Bool {
   }
 }
 
-proof fn drive_shows_reach(spans: [Span], goals: [Arrival], drive: Drive) {
+pub proof fn drive_shows_reach(spans: [Span], goals: [Arrival], drive: Drive) {
   require drive.keeps_the_rules(spans) and ends_at(drive, goals)
   claim can_reach(spans, goals, drive.legs[0])
 }
@@ -99,7 +99,7 @@ proof fn goal_is_reached(spans: [Span], goals: [Arrival], goal: Arrival) {
   }
 }
 
-pub proof fn reach_goes_back(spans: [Span], goals: [Arrival], leg: Leg, next: Leg) {
+proof fn reach_goes_back(spans: [Span], goals: [Arrival], leg: Leg, next: Leg) {
   require safety.follows(spans, leg, next) and can_reach(spans, goals, next)
   claim can_reach(spans, goals, leg)
 
