@@ -1,6 +1,9 @@
+import format
 import keys
+import random { Rng }
 import tasks
 import server/scenarios { Reply, TestClient }
+import ./names { Name }
 import ./scenes { add_account, add_fleet, add_town, position, save, with_server }
 
 with scenarios
@@ -246,5 +249,151 @@ test "a report that races a change sees all of it or none" {
 
     after = dan.get("/diversions").body
     expect before != after and bodies.all(body => body == before or body == after)
+  })
+}
+
+// ## From the database to the search
+// The proofs begin with the records that were loaded, so this checks that those are what was saved.
+
+fn any_of(edit rng: Rng, prefix: Str) -> Name { "{prefix}{rng.below(3)}" }
+
+// Every town has the same names and junctions, so that one can be saved over another. Each span
+// "i-j" runs from junction i to junction j. Lists are in the order of their names.
+fn random_town(edit rng: Rng, outages: [Outage]) -> Records {
+  ends = [(0, 1), (0, 2), (1, 0), (1, 2), (2, 0), (2, 1)]
+  spans = ends.map(((from, to)) => {
+    section: Name? = if rng.chance(0.85) { any_of(edit rng, "S") } else { none }
+    fields = network.SpanFields {
+      street: any_of(edit rng, "Street"),
+      from_junction: "J{from}",
+      to_junction: "J{to}",
+      length_m: rng.between(1, 400),
+      section,
+      can_raise_poles: section is not none and rng.chance(0.5),
+    }
+
+    network.Span { name: "{from}-{to}", fields: format.Flat(fields) }
+  })
+
+  var connections = List<Connection>()
+  for (from, via) in ends {
+    for (start, to) in ends {
+      if start != via { continue }
+      connections.push(Connection {
+        junction: "J{via}",
+        from_span: "{from}-{via}",
+        to_span: "{via}-{to}",
+        is_wired: rng.chance(0.8),
+      })
+    }
+  }
+
+  vehicle_types = List.filled_by(3, number => VehicleType {
+    name: "T{number}",
+    battery_range_m: number * rng.between(100, 1_500),
+  })
+
+  gates = List.filled_by(3, _ => any_of(edit rng, "J"))
+  vehicles_out = List.filled_by(6, number => {
+    battery_range_m = vehicle_types[number % 3].battery_range_m
+    depot = rng.below(3)
+    position = fleet.Position {
+      span: spans[rng.below(spans.size)].name,
+      poles: if rng.chance(0.7) { :up } else { :down },
+      battery_m: rng.between(0, battery_range_m),
+    }
+
+    VehicleOut {
+      name: "V{number}",
+      battery_range_m,
+      depot: "D{depot}",
+      depot_junction: gates[depot],
+      position,
+    }
+  })
+
+  outage = Outage {
+    closed_streets: outages.flat_map(part => part.closed_streets),
+    closed_spans: outages.flat_map(part => part.closed_spans),
+    dead_sections: outages.flat_map(part => part.dead_sections),
+  }
+
+  routes = List.filled_by(3, number => Route { name: "R{number}", path: random_path(edit rng) })
+  Records { spans, connections, routes, vehicle_types, vehicles_out, outage }
+}
+
+fn random_path(edit rng: Rng) -> List<bus_routes.Stretch> {
+  var junction = rng.below(3)
+  List.filled_by(rng.between(1, 12), _ => {
+    from = replace(edit junction, (junction + rng.between(1, 2)) % 3)
+    stops = List.filled_by(rng.below(3), _ => any_of(edit rng, "Stop"))
+    bus_routes.Stretch { span: "{from}-{junction}", stops }
+  })
+}
+
+fn random_outage(edit rng: Rng) -> Outage {
+  match rng.below(4) {
+    0 => Outage { closed_streets: [any_of(edit rng, "Street")] }
+    1 => Outage { closed_spans: ["0-{rng.between(1, 2)}"] }
+    else => Outage { dead_sections: [any_of(edit rng, "S")] }
+  }
+}
+
+fn save_town(eva: TestClient, town: Records) {
+  for span in town.spans {
+    save(eva, "/spans/{span.name}", json.encode(span.fields.value))
+  }
+
+  for turn in town.connections {
+    body = json.object().put("is_wired", turn.is_wired).finish()
+    save(eva, "/connections/{turn.from_span}/{turn.to_span}", body)
+  }
+
+  for route in town.routes {
+    save(eva, "/routes/{route.name}", json.object().put("path", route.path).finish())
+  }
+
+  for each_type in town.vehicle_types {
+    body = json.object().int("battery_range_m", each_type.battery_range_m).finish()
+    save(eva, "/vehicle-types/{each_type.name}", body)
+  }
+
+  for number, vehicle in town.vehicles_out {
+    save(
+      eva,
+      "/depots/{vehicle.depot}",
+      json.object().text("junction", vehicle.depot_junction).finish(),
+    )
+    body = json.object().text("vehicle_type", "T{number % 3}").text("depot", vehicle.depot).finish()
+    save(eva, "/vehicles/{vehicle.name}", body)
+    save(eva, "/positions/{vehicle.name}", json.encode(vehicle.position))
+  }
+}
+
+test "the server reports on just the records that were last saved" {
+  set_time_limit(120s)
+  with_server(() => {
+    eva = add_account("eva", "engineer")
+    for prefix in ["/streets/Street", "/sections/S", "/junctions/J"] {
+      for number in 0..3 { save(eva, "{prefix}{number}") }
+    }
+
+    var rng = random.new(3), outcomes = Set<route_reports.Outcome>(), cut_off_count = 0
+    for _ in 0..12 {
+      outages = List.filled_by(2, _ => random_outage(edit rng))
+      town = random_town(edit rng, outages)
+      save_town(eva, town)
+      for number, outage in outages { save(eva, "/disruptions/{number}", json.encode(outage)) }
+
+      expected = town.report(1_000)
+      expect eva.get("/diversions").body == json.encode(expected)
+      for route in expected.routes {
+        outcomes.extend(route.vehicle_types.map(each_type => each_type.outcome))
+      }
+
+      cut_off_count += expected.cut_off.size
+    }
+
+    expect outcomes.size == 3 and 10 < cut_off_count < 60
   })
 }
