@@ -39,6 +39,31 @@ test "an admin lists the accounts, and removes one along with its token" {
   })
 }
 
+test "nothing that a dispatcher may do changes the engineers' records" {
+  with_server(() => {
+    add_fleet(scenes.add_town())
+    dan = add_account("dan", "dispatcher")
+    paths = [
+      "/streets", "/sections", "/junctions", "/spans", "/connections", "/routes", "/vehicle-types",
+      "/depots", "/vehicles",
+    ]
+    before = paths.map(path => dan.get(path).body)
+
+    outage = `{"closed_streets":["Husova"],"closed_spans":["dy"],"dead_sections":["East"]}`
+    expect dan.post("/diversions/preview", outage).status() == 200
+    save(dan, "/disruptions/works", outage)
+    save(dan, "/positions/3601", position("ab", "down", 500))
+    expect dan.get("/diversions").status() == 200
+    expect paths.map(path => dan.get(path).body) == before
+
+    for path in ["/disruptions/works", "/positions/3601"] {
+      expect dan.delete(path).status() == 204
+    }
+
+    expect paths.map(path => dan.get(path).body) == before
+  })
+}
+
 // The least that lets each route work, since every try begins by sending it again.
 fn set_up_company(name: Str) -> Customer {
   (engineer, dispatcher) =
