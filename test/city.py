@@ -1,9 +1,11 @@
 #!/usr/bin/env python3
 """Records a grid city in the built server, disrupts it, and drives every proposed trip by the rules.
 
+It also works out for itself which routes are disrupted, and which vehicles are cut off.
 The city has SIDE x SIDE junctions. The default gives 2,400 spans.
 """
 import concurrent.futures
+import heapq
 import http.client
 import json
 import os
@@ -91,6 +93,58 @@ ring = [(low + at, low) for at in side] + [(high, low + at) for at in side]
 ring += [(high - at, high) for at in side] + [(low, high - at) for at in side]
 routes["longest"] = route_through([ring[at % len(ring)] for at in range(1_001)])
 
+DEPOT = "0.2"
+vehicles = {str(number): rng.choice(list(RANGES)) for number in range(300)}
+positions = {name: rng.choice(list(spans)) for name in vehicles}
+turns = {name: [] for name in spans}
+for pair, connection in connections.items():
+    first, second = pair.split("/")
+    turns[first].append((second, connection["is_wired"]))
+
+
+def is_closed(name, outage):
+    is_street_closed = spans[name]["street"] in outage.get("closed_streets", [])
+    return is_street_closed or name in outage.get("closed_spans", [])
+
+
+def is_dead(name, outage):
+    return spans[name]["section"] in outage.get("dead_sections", [])
+
+
+def gets_home(start, range_m, outage):
+    """Searches forward from the vehicle, where the server searches backward from the depot."""
+    waiting, seen = [], set()
+
+    def enter(name, used_m, may_be_up):
+        if is_closed(name, outage):
+            return
+        if may_be_up and spans[name]["section"] and not is_dead(name, outage):
+            heapq.heappush(waiting, (used_m, name, True))
+        if used_m + spans[name]["length_m"] <= range_m:
+            heapq.heappush(waiting, (used_m + spans[name]["length_m"], name, False))
+
+    enter(start, 0, True)
+    while waiting:
+        used_m, name, is_up = heapq.heappop(waiting)
+        if spans[name]["to_junction"] == DEPOT:
+            return True
+        if (name, is_up) not in seen:
+            seen.add((name, is_up))
+            for onward, is_wired in turns[name]:
+                enter(onward, used_m, is_wired if is_up else spans[onward]["can_raise_poles"])
+    return False
+
+
+def check_coverage(report, outage):
+    disrupted = {name for name in spans if is_closed(name, outage) or is_dead(name, outage)}
+    touched = [name for name in routes if any(at["span"] in disrupted for at in routes[name]["path"])]
+    assert sorted(entry["route"] for entry in report["routes"]) == sorted(touched)
+    for entry in report["routes"]:
+        assert sorted(advice["vehicle_type"] for advice in entry["vehicle_types"]) == sorted(RANGES)
+
+    stuck = [name for name in vehicles if not gets_home(positions[name], RANGES[vehicles[name]], outage)]
+    assert [entry["vehicle"] for entry in report["cut_off"]] == sorted(stuck)
+
 
 def check_trip(route, range_m, trip, outage):
     battery_m, last = range_m, None
@@ -121,6 +175,7 @@ def check_outage(title, outage, stop_worth_m):
     began = time.monotonic()
     report = call("POST", f"/diversions/preview?stop_worth_m={stop_worth_m}", outage)
     seconds = time.monotonic() - began
+    check_coverage(report, outage)
     diverted = 0
     for entry in report["routes"]:
         for advice in entry["vehicle_types"]:
@@ -140,12 +195,11 @@ def record_city():
     save_all("connections", connections)
     save_all("routes", routes)
     save_all("vehicle-types", {name: {"battery_range_m": m} for name, m in RANGES.items()})
-    save_all("depots", {"west": {"junction": "0.2"}})
-    types = {str(number): rng.choice(list(RANGES)) for number in range(300)}
-    save_all("vehicles", {name: {"vehicle_type": types[name], "depot": "west"} for name in types})
+    save_all("depots", {"west": {"junction": DEPOT}})
+    save_all("vehicles", {name: {"vehicle_type": vehicles[name], "depot": "west"} for name in vehicles})
     save_all("positions", {
-        name: {"span": rng.choice(list(spans)), "poles": "up", "battery_m": RANGES[types[name]]}
-        for name in types
+        name: {"span": positions[name], "poles": "up", "battery_m": RANGES[vehicles[name]]}
+        for name in vehicles
     })
 
 
