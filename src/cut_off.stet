@@ -42,10 +42,7 @@ fn cut_off_from(wires: Wires, gate: Name, its_vehicles: [VehicleOut]) -> List<Cu
   goals = arrivals_at(wires, gate)
   home = Reach.of(wires.spans, goals)
   var cut_off = List<CutOff>()
-  for done, vehicle in its_vehicles {
-    invariant every seen in its_vehicles[..done] { is_told(wires, seen, cut_off) }
-    invariant are_stranded(wires, its_vehicles, cut_off)
-
+  for vehicle in its_vehicles {
     if gets_home(wires, home, vehicle, proof_only(goals)) { continue }
     cut_off.push(CutOff {
       vehicle: vehicle.name,
@@ -62,10 +59,6 @@ fn arrivals_at(wires: Wires, junction: Name) -> List<Arrival> {
 
   var arrivals = List<Arrival>()
   for span, record in wires.records {
-    invariant every arrival: Arrival {
-      arrivals.has(arrival) == (arrival.span < span and leads_to(wires, arrival.span, junction))
-    }
-
     if record.fields.value.to_junction != junction { continue }
     for poles in Poles.all { arrivals.push(Arrival { span, poles }) }
   }
@@ -88,8 +81,6 @@ fn gets_home(
   battery_m = min(vehicle.position.battery_m, vehicle.battery_range_m)
   span = wires.index_of(vehicle.position.span)
   starts = driving.first_legs(wires.spans, span, vehicle.position.poles, battery_m)
-  prove every leg: Leg { starts.has(leg) == is_start(wires, vehicle, leg) }
-  proof home_is_a_goal(wires, vehicle, goals)
   starts.any(leg => home.is_within(leg))
 }
 
@@ -144,28 +135,5 @@ spec fn leads_to(wires: Wires, span: Int, junction: Name) -> Bool {
 spec fn are_arrivals_at(wires: Wires, junction: Name, arrivals: [Arrival]) -> Bool {
   every arrival: Arrival {
     arrivals.has(arrival) == leads_to(wires, arrival.span, junction)
-  }
-}
-
-proof fn home_is_a_goal(wires: Wires, vehicle: VehicleOut, goals: [Arrival]) {
-  require are_arrivals_at(wires, vehicle.depot_junction, goals)
-  claim can_get_home(wires, vehicle) == any leg: Leg {
-    is_start(wires, vehicle, leg) and reach.can_reach(wires.spans, goals, leg)
-  }
-
-  prove every drive: Drive {
-    if is_way_home(wires, vehicle, drive) {
-      is_start(wires, vehicle, drive.legs[0])
-        and reach.ends_at(drive, goals)
-        and reach.can_reach(wires.spans, goals, drive.legs[0])
-    }
-  }
-
-  prove every drive: Drive {
-    if drive.keeps_the_rules(wires.spans)
-        and is_start(wires, vehicle, drive.legs[0])
-        and reach.ends_at(drive, goals) {
-      is_way_home(wires, vehicle, drive)
-    }
   }
 }

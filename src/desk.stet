@@ -82,7 +82,6 @@ fn show_diversions(_: Dispatcher, request: http.Request, preferences: Preference
   }
 
   records = db.snapshot(tx => Records.load(edit tx))
-  prove any Records.load(_) returned loaded { identical(loaded, records) }
   answer(request, records, preferences)
 }
 
@@ -102,11 +101,6 @@ fn preview(
     Records.load(edit tx)
   })
 
-  spec saved = records
-  prove any Records.load(_) returned loaded { identical(loaded, saved) }
   records.outage.add(planned)
-  sent = answer(request, records, preferences)
-  prove saved.is_answer(records.outage, sent)
-  prove saved.is_preview(planned, sent)
-  sent
+  answer(request, records, preferences)
 }

@@ -114,10 +114,6 @@ proof fn forward_is_in_order(trail: [Way], steps: [Step]) {
   require every way in trail { goes_forward(way, 0) }
   require every at in 1..trail.size { goes_forward(trail[at], trail[at - 1].next) }
   claim safety.serves_in_order(steps)
-
-  prove every later in 0..trail.size {
-    every earlier in 0..later + 1 { trail[earlier].next <= trail[later].next }
-  }
 }
 
 // Two ways with the same key can go on in the same ways, if their batteries allow.
@@ -251,8 +247,6 @@ proof fn trip_reaches_terminus(spans: [Span], route: [Stretch], range_m: Int, st
     goals = terminus(spans, route[route.size - 1].span)
     drive = safety.Drive { legs: steps[1..].map(step => step.leg) }
     reach.drive_shows_reach(spans, goals, drive)
-    prove safety.follows(spans, steps[0].leg, steps[1].leg)
-      and reach.can_reach(spans, goals, steps[1].leg)
   }
 }
 

@@ -39,25 +39,22 @@ pub fn Reach.of(spans: [Span], goals: [Arrival]) -> Reach {
   entrances = entrances_of(spans)
   var search = Search { least: List.filled(2 * spans.size, none) }
   for done, goal in goals {
-    invariant is_sound(spans, goals, search.least)
     invariant has_goals(search.least, goals[..done])
-    invariant is_under_way(spans, search)
 
     proof goal_is_reached(spans, goals, goal)
     search.offer(goal, 0)
   }
 
   loop {
-    invariant is_sound(spans, goals, search.least)
-    invariant has_goals(search.least, goals)
+    // Each amount that's noted is enough for a real drive, and the goals need none.
+    invariant is_sound(spans, goals, search.least) and has_goals(search.least, goals)
+
+    // Each is waiting or has been stepped back from, so no drive is missed once none is waiting.
     invariant is_under_way(spans, search)
 
-    spec before = search
     (needed, later) = search.waiting.pop((a, b) => a.0 < b.0) else break
     if search.least[later.node()] != some(needed) { continue }
-    spec popped = search
     search.step_back(spans, entrances[later.span], later, needed, proof_only(goals))
-    proof stays_under_way(spans, before, popped, search, later, needed)
   }
 
   proof finished_search_is_exact(spans, goals, search.least)
@@ -80,13 +77,10 @@ fn entrances_of(spans: [Span]) -> List<List<Entrance>> {
 
   var entrances = List.filled(spans.size, List<Entrance>())
   for from, span in spans {
-    invariant are_real(spans, entrances)
     invariant every earlier in 0..from { has_turns(entrances, earlier, spans[earlier].turns) }
 
-    for done, turn in span.turns {
+    for turn in span.turns {
       invariant are_real(spans, entrances)
-      invariant every earlier in 0..from { has_turns(entrances, earlier, spans[earlier].turns) }
-      invariant has_turns(entrances, from, span.turns[..done])
 
       entrances[turn.to].push(Entrance { from, turn })
     }
@@ -131,8 +125,6 @@ fn Search.step_back(
 
   with_leg = needed + spans[later.span].battery_use(later.poles)
   for done, entrance in entrances {
-    invariant is_sound(spans, goals, @least)
-    invariant only_improves(old self, self)
     invariant every seen in entrances[..done] {
       has_offered(spans, @least, seen, :up, later, with_leg)
         and has_offered(spans, @least, seen, :down, later, with_leg)

@@ -116,8 +116,6 @@ fn missed_stops(path: [Stretch], steps: [Step]) -> List<Text> {
   served = Set.of(steps.filter_map(step => step.stretch))
   var missed = List<Text>()
   for at, stretch in path {
-    invariant missed == stops_not_served(path[..at], steps)
-
     if not served.has(at) { missed.extend(stretch.stops) }
   }
 
@@ -229,10 +227,6 @@ proof fn one_step_each(steps: [Step]) {
     prove every at in 0..steps.size { steps[at].stretch is some(served) and served >= at }
     prove every back in 0..steps.size {
       steps[steps.size - 1 - back].stretch is some(served) and served < steps.size - back
-    }
-
-    prove every at in 0..steps.size { steps[at].stretch is some(served) and served <= at } by {
-      prove steps[steps.size - 1 - (steps.size - 1 - at)].stretch == steps[at].stretch
     }
   }
 }

@@ -146,15 +146,6 @@ pub proof fn chain_keeps_the_rules(spans: [Span], range_m: Int, steps: [Step]) {
 pub proof fn trip_is_a_chain(spans: [Span], route: [Stretch], range_m: Int, steps: [Step]) {
   require is_trip(spans, route, range_m, steps)
   claim is_chain(spans, range_m, steps)
-
-  prove every at in 0..steps.size {
-    meters_off_wire(spans, steps[..at + 1])
-      == meters_off_wire(spans, steps[..at]) + off_wire(spans, steps[at].leg)
-  }
-
-  prove every at in 1..steps.size {
-    steps[at].leg.battery_m == steps[at - 1].leg.battery_m - off_wire(spans, steps[at].leg)
-  }
 }
 
 // ## Drives

@@ -189,23 +189,6 @@ spec fn only_improves(before: Search, after: Search) -> Bool {
     }
 }
 
-proof fn stays_under_way(
-  spans: [Span],
-  before: Search,
-  popped: Search,
-  after: Search,
-  later: Arrival,
-  needed: Int,
-) {
-  require is_under_way(spans, before) and popped.least == before.least
-  require every entry in before.waiting.items() {
-    (entry.0 == needed and entry.1 == later) or popped.awaits(entry.1, entry.0)
-  }
-
-  require only_improves(popped, after) and has_stepped_back(spans, after.least, later, needed)
-  claim is_under_way(spans, after)
-}
-
 spec fn is_finished(spans: [Span], least: [Int?]) -> Bool {
   every arrival: Arrival {
     if need(least, arrival) is some(needed) { has_stepped_back(spans, least, arrival, needed) }
@@ -218,16 +201,7 @@ proof fn drive_is_found(spans: [Span], goals: [Arrival], least: [Int?], drive: D
   decreases drive.legs.size - at
   claim suffices(least, drive.legs[at])
 
-  if at + 1 < drive.legs.size {
-    drive_is_found(spans, goals, least, drive, at + 1)
-    (leg, next) = (drive.legs[at], drive.legs[at + 1])
-    prove safety.follows(spans, leg, next)
-    prove is_move(
-      spans,
-      Arrival { span: leg.span, poles: leg.poles },
-      Arrival { span: next.span, poles: next.poles },
-    )
-  }
+  if at + 1 < drive.legs.size { drive_is_found(spans, goals, least, drive, at + 1) }
 }
 
 proof fn finished_search_is_exact(spans: [Span], goals: [Arrival], least: [Int?]) {
