@@ -397,3 +397,21 @@ test "the server reports on just the records that were last saved" {
     expect outcomes.size == 3 and 10 < cut_off_count < 60
   })
 }
+
+// A report that went on without its disruptions or its vehicles would look like good news.
+test "whatever fails, a dispatcher gets the whole report or none" {
+  set_time_limit(120s)
+  with_town(eva => {
+    save(eva, "/positions/3001", position("bc", "up", 0))
+    save(eva, "/disruptions/power", `{"dead_sections":["Center"]}`)
+    whole = eva.get("/diversions")
+    expect advice(whole).size == 2 and cut_off(whole) == ["3001"]
+
+    reply = simulate(() => eva.get("/diversions"))
+    if reply.end is :status(status) {
+      expect status >= 500 or (status == 200 and reply.body == whole.body)
+    }
+
+    expect eva.get("/diversions").body == whole.body
+  })
+}
