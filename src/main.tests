@@ -17,6 +17,17 @@ test "only an admin hands out tokens, and a new token ends the last one" {
   })
 }
 
+test "the server won't start with an admin's token that could be guessed"
+    with keys.Keys, KeyChecks = keys.FakeKeys.with_keys([
+      ("DATABASE_URL", "".bytes),
+      ("ADMIN_TOKEN", "fifteen letters".bytes),
+    ]) {
+  test_db.run(main, database.Migrations.steps, autostart: false, () => {
+    server = scenarios.start_command("")
+    expect server.wait_for_exit(1m) == 2 and server.stderr().contains("it's under 16 bytes")
+  })
+}
+
 test "only an engineer records a street" {
   with_server(() => {
     expect anonymous().put("/streets/Husova", "").status() == 401
