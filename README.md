@@ -73,19 +73,39 @@ A name has up to 100 characters, with no slash, and doesn't begin with a space o
 
 ## What's proved
 
-For every trip that the search returns (src/safety.stet):
-- With no battery, every span is driven with the poles up under a live wire.
-- The range that's shown after each span is the starting range less the meters driven off the wire, and is never below zero.
-- Poles go back up only at a marked place.
-- It uses no closed span, takes only recorded turns, and keeps its poles up only through wired ones.
-- It goes from the route's first span to its last, and only counts as serving spans that it drives.
+These hold for every report and every preview, of the records that it read. A preview's disruptions are those in force and its own. The numbers are those of the rules in NOTES.md.
 
-The search sees each span as closed, dead or marked just when the records and disruptions that it's given say so. A reported trip has the spans, poles and range that the search found, and its missed stops are just those on the parts of the route that it doesn't serve.
+**Routes** (src/route_reports.stet)
+- A route is reported just when one of its spans is closed or has lost its power, and it then has advice for every vehicle type.
+- A type is told `no_way` only if no trip on that type's range keeps the rules below.
+- A trip's missed stops are those on the parts of the route that it doesn't serve, in the route's order, and once for each call that's missed (5).
+- `added_m` is the trip's length less the route's. The outcome is `keeps_route` just when the trip serves the whole route with no detour.
+
+**Each trip that's shown** (src/safety.stet)
+- With no battery, every span is driven with the poles up under a live wire (1). With one, the poles are down wherever there's no live wire.
+- The range that's shown after each span is the type's range less the meters driven off the wire, and is never below zero (2).
+- Poles go back up only at a marked place (3), and are up at the end if there's a live wire there.
+- It uses no closed span, takes only recorded turns, and keeps its poles up only through wired ones (4).
+- It goes from the route's first span to its last. It serves the route's parts in order, and only those that it drives.
+
+**Vehicles** (src/cut_off.stet)
+- A vehicle that has a position is listed as cut off just when no drive from there, by the same rules of the wires and the battery, gets to its depot (6).
+
+### Where the proofs stop
+
+They begin with what `Records.load` returns in src/desk.stet, and end with the report that the handler returns. So they don't cover the SQL, the gathering of its rows into routes and disruptions, or the writing of the JSON. They say that a report is right, but not that one is always sent, or that its trips are the best.
+
+## What's checked at run time
+
+- Once it has found that a bus can reach a route's end, the server has to come up with a trip. That's checked on every search, and the whole report fails with an error if it doesn't. No test has made that happen.
+- At each change, the database checks that a turn leads from the end of one span to the start of the next, that a route follows recorded turns, and that whatever a record names exists. The first of those is what keeps a bus to each span's direction (4).
+- A report that needs more than 30 s or 256 MiB fails with an error.
 
 ## What's only tested
 
-- That a trip is found whenever there's one, and that it's the best when it says so. The search is compared with a plain model on 20,000 small networks.
-- Which vehicles are cut off. That search is compared with the model too.
-- Reading the records and disruptions from the database, which routes are reported, giving each search its route and its type's range, and the added distance.
-- The roles, the refusals, and requests that race.
-- Speed. test/city.py drives every proposed trip in a city of 2,400 spans, where a report takes under a second. At 9,800 spans it takes under two. A report that needs more than 30 s or 256 MiB fails with an error.
+- That the search does come up with a trip whenever there's one, and that it's the best when it says so, for the dispatcher's `stop_worth_m`. It's compared with a plain model on 20,000 small networks.
+- That a report reads just the records that were last saved, with every disruption in force, and is either whole or refused if the database or the server fails.
+- The report's JSON, and that cut-off vehicles are listed once each, in the order of their names.
+- That only engineers and admins change the record of the wires (7). Every route is tried with every role.
+- The other refusals, and requests that race.
+- Speed. test/city.py drives every proposed trip in a city of 2,400 spans, and works out for itself which routes are disrupted and which vehicles are cut off. A report there takes up to about 1.5 s, and at 9,800 spans about 2.5 s.
