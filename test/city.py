@@ -221,6 +221,12 @@ try:
     for stop_worth_m in [1_000, 100_000]:
         for title, outage in OUTAGES.items():
             check_outage(title, outage, stop_worth_m)
+
+    # The hardest search is for a battery that lasts for much of the longest route, but not for all.
+    RANGES["limit"] = 100_000
+    call("PUT", "/vehicle-types/limit", {"battery_range_m": RANGES["limit"]})
+    for title in ["every other section", "half the city"]:
+        check_outage(f"{title}, on a range of 100 km", OUTAGES[title], 1_000)
 finally:
     server.terminate()
     server.wait()
