@@ -1,4 +1,5 @@
-import random
+import random { Rng }
+import tasks
 import ./driving { Turn }
 import ./model
 
@@ -135,4 +136,42 @@ test "a trip is one that the model allows, and as good as the model's best if it
   }
 
   expect detours > 500 and refusals > 500
+}
+
+// From 2 to 512 spans in a ring, with turns across it. Anything up to all of the wire is dead.
+fn random_city(edit rng: Rng) -> List<Span> {
+  (count, live_share) = (1 << rng.between(1, 9), rng.float())
+  List.filled_by(count, span => Span {
+    ..wire(rng.between(100, 400), [(span + 1) % count, rng.below(count), rng.below(count)]),
+    is_live: rng.chance(live_share),
+    can_raise_poles: rng.chance(0.5),
+  })
+}
+
+// In a small city it passes each span hundreds of times.
+fn random_long_route(edit rng: Rng, spans: [Span]) -> List<Stretch> {
+  var span = 0
+  List.filled_by(rng.between(500, 1_000), _ => {
+    span = spans[span].turns[rng.below(3)].to
+    Stretch { span, stops: List.filled(rng.below(2), Text("stop")) }
+  })
+}
+
+// A search that runs out of memory takes the whole report with it. There's room here for its
+// patience, the city and the route, but not for the city once over for each span of the route.
+test "a search keeps to the memory that its patience allows, whatever the city, route and range" {
+  set_time_limit(120s)
+  var rng = random.new(4), hurried = 0
+  for _ in 0..100 {
+    spans = random_city(edit rng)
+    course = Course.of(spans, random_long_route(edit rng, spans))
+    (range_m, stop_worth) = (rng.below(200_000), rng.between(1, 10_000))
+    is_best = tasks.isolated(limits: tasks.Limits { memory: 16 << 20 }, () => {
+      course.find_trip(spans, range_m, stop_worth, patience: 2_000)?.is_best
+    })
+
+    if is_best == false { hurried += 1 }
+  }
+
+  expect hurried > 50
 }
