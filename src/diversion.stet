@@ -119,22 +119,44 @@ proof fn forward_is_in_order(trail: [Way], steps: [Step]) {
 // Two ways with the same key can go on in the same ways, if their batteries allow.
 type WayKey = (Size, Poles, Size, Bool)
 
-fn Way.key(self) -> WayKey {
-  (@step.leg.span, @step.leg.poles, @next, @step.stretch is none)
+// Sharing a battery among many detours is a knapsack problem, so a search that has grown too large
+// follows fewer ways. That may miss the best trip, but it still finds one. Every way that's kept
+// has the battery to reach the route's end, and any span can still be part of a detour.
+//
+// - A thorough search follows each way that's the cheapest with its key and its battery.
+// - A hurried one follows just the cheapest with each key. Its detours could still cover the whole
+//   city once for each stretch of the route.
+// - A finishing one gives each stretch a few legs of detour. Beyond those, the detours cover the
+//   city just once between them.
+type Pace = thorough | hurried | finishing
+
+fn pace_after(way_count: Size, patience: Size) -> Pace {
+  if way_count <= patience { return :thorough }
+  if way_count <= 3 * patience { :hurried } else { :finishing }
 }
 
 // The ways that are still to be followed, cheapest first, and then fullest battery first.
 type Queue {
   waiting: Heap<(Int, Int, Size)> = Heap(),
   best_battery: Map<WayKey, Int> = Map(),
-  is_thorough: Bool = true,
+  pace: Pace = :thorough,
+
+  // How many more legs a finishing search may spend on the detours that have each `next`.
+  detour_legs_left: List<Int>,
+}
+
+// Detours that have used up their legs share a key, whichever stretch they were making for.
+fn Queue.key_of(self, way: Way) -> WayKey {
+  is_detour = way.step.stretch is none
+  is_shared = is_detour and @pace == :finishing and @detour_legs_left[way.next] <= 0
+  (way.step.leg.span, way.step.leg.poles, if is_shared { 0 } else { way.next }, is_detour)
 }
 
 // Whether a way with the same key was followed earlier, and so cost no more. A thorough search also
 // asks that it had as much battery left.
 fn Queue.has_better(self, way: Way) -> Bool {
-  best = @best_battery.get(way.key()) else return false
-  best >= way.step.leg.battery_m or not @is_thorough
+  best = @best_battery.get(@key_of(way)) else return false
+  best >= way.step.leg.battery_m or @pace != :thorough
 }
 
 fn Queue.push(edit self, way: Way, index: Size) {
@@ -144,8 +166,10 @@ fn Queue.push(edit self, way: Way, index: Size) {
 fn Queue.pop(edit self, ways: [Way]) -> Size? {
   loop {
     (_, _, index) = try @waiting.pop((a, b) => a < b)
-    if @has_better(ways[index]) { continue }
-    @best_battery[ways[index].key()] = ways[index].step.leg.battery_m
+    way = ways[index]
+    if @has_better(way) { continue }
+    @best_battery[@key_of(way)] = way.step.leg.battery_m
+    if @pace == :finishing and way.step.stretch is none { @detour_legs_left[way.next] -= 1 }
     return index
   }
 }
@@ -153,11 +177,8 @@ fn Queue.pop(edit self, ways: [Way]) -> Size? {
 // `is_best` says that no trip is cheaper, and that none as cheap has more battery left.
 pub data Found { steps: List<Step>, is_best: Bool }
 
-// Returns a trip if there's any.
-//
-// Sharing a battery among many detours is a knapsack problem. So once the search has more ways than
-// its `patience`, it only follows the cheapest with each key. That may miss the best trip, but it
-// still finds one, since every way that's kept has the battery to reach the route's end.
+// Returns a trip if there's any. It's the best, unless that takes more ways than its `patience`.
+// Its time and memory go by the sum of its patience, the city's size and the route's.
 pub fn Course.find_trip(
   self,
   spans: [Span],
@@ -170,13 +191,14 @@ pub fn Course.find_trip(
   claim if result is none { safety.has_no_trip(spans, @route, range_m) }
 
   if not @has_trip(spans, range_m) { return none }
-  var ways = @first_ways(spans, range_m), queue = Queue {}
+  var ways = @first_ways(spans, range_m)
+  var queue = Queue { detour_legs_left: List.filled(@route.size, patience / 2 / @route.size) }
   for index, way in ways { queue.push(way, index) }
 
   loop {
     invariant is_tree(spans, @route, range_m, ways) and all_go_forward(ways)
 
-    if ways.size > patience { queue.is_thorough = false }
+    queue.pace = pace_after(ways.size, patience)
     index = queue.pop(ways) else panic("a bus that can reach the route's end has a trip")
     way = ways[index]
     last = way.step.leg
@@ -185,14 +207,14 @@ pub fn Course.find_trip(
       steps = trail.map(part => part.step)
       proof forward_is_in_order(trail, steps)
       proof safety.chain_keeps_the_rules(spans, range_m, steps)
-      return Found { steps, is_best: queue.is_thorough }
+      return Found { steps, is_best: queue.pace == :thorough }
     }
 
     for turn in spans[last.span].turns {
       for poles in Poles.all {
         leg = driving.next_leg(spans, last, turn, poles) else continue
         if not @to_end.is_within(leg) { continue }
-        for longer in @ways_on(way, index, leg, spans[leg.span].length_m, stop_worth) {
+        for longer in @ways_on(way, index, leg, spans[leg.span].length_m, stop_worth, queue.pace) {
           if queue.has_better(longer) { continue }
           queue.push(longer, ways.size)
           ways.push(longer)
@@ -267,6 +289,7 @@ fn Course.ways_on(
   leg: Leg,
   length_m: Int,
   stop_worth: StopWorth,
+  pace: Pace,
 ) -> List<Way> {
   claim if way.next <= way.rejoins_from {
     every longer in result { goes_forward(longer, way.next) }
@@ -282,6 +305,9 @@ fn Course.ways_on(
   if @stretches_on.get(leg.span) is some(stretches) {
     for at in stretches {
       if at != way.next and at < way.rejoins_from { continue }
+
+      // A route may pass this span hundreds of times, so keep to the nearest and the route's end.
+      if pace == :finishing and ways.size >= 2 and at != @route.size - 1 { continue }
       cost = way.cost + stop_worth * @stops_between(way.next, at)
       ways.push(@way_on_route(leg, at, index, cost, way.rejoins_from))
     }

@@ -98,7 +98,7 @@ test "there's no way if either end of the route is closed" {
 }
 
 test "a trip is one that the model allows, and as good as the model's best if it says so" {
-  patience = each(0, 5, 10_000)
+  patience = each(0, 5, 20, 10_000)
   var rng = random.new(2), detours = 0, refusals = 0
   for _ in 0..20_000 {
     spans = model.random_spans(edit rng)
