@@ -5,6 +5,7 @@ It also works out for itself which routes are disrupted, and which vehicles are 
 The city has SIDE x SIDE junctions. The default gives 2,400 spans.
 """
 import concurrent.futures
+import contextlib
 import heapq
 import http.client
 import json
@@ -212,21 +213,29 @@ OUTAGES = {
     "half the city": {"dead_sections": [f"{x}.{y}" for x, y in sections if 0 < x <= SIDE // 10]},
 }
 
-server = subprocess.Popen(
-    [os.environ["PROGRAM"]], env={**os.environ, "ADMIN_TOKEN": TOKEN}, stdout=subprocess.PIPE
-)
-try:
-    assert b"ready" in server.stdout.readline()
-    record_city()
-    for stop_worth_m in [1_000, 100_000]:
-        for title, outage in OUTAGES.items():
-            check_outage(title, outage, stop_worth_m)
 
-    # The hardest search is for a battery that lasts for much of the longest route, but not for all.
-    RANGES["limit"] = 100_000
-    call("PUT", "/vehicle-types/limit", {"battery_range_m": RANGES["limit"]})
-    for title in ["every other section", "half the city"]:
-        check_outage(f"{title}, on a range of 100 km", OUTAGES[title], 1_000)
-finally:
-    server.terminate()
-    server.wait()
+@contextlib.contextmanager
+def recorded_city():
+    server = subprocess.Popen(
+        [os.environ["PROGRAM"]], env={**os.environ, "ADMIN_TOKEN": TOKEN}, stdout=subprocess.PIPE
+    )
+    try:
+        assert b"ready" in server.stdout.readline()
+        record_city()
+        yield
+    finally:
+        server.terminate()
+        server.wait()
+
+
+if __name__ == "__main__":
+    with recorded_city():
+        for stop_worth_m in [1_000, 100_000]:
+            for title, outage in OUTAGES.items():
+                check_outage(title, outage, stop_worth_m)
+
+        # The hardest search is for a battery that lasts for much of the longest route, but not all.
+        RANGES["limit"] = 100_000
+        call("PUT", "/vehicle-types/limit", {"battery_range_m": RANGES["limit"]})
+        for title in ["every other section", "half the city"]:
+            check_outage(f"{title}, on a range of 100 km", OUTAGES[title], 1_000)
