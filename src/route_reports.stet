@@ -29,6 +29,10 @@ pub data Leg is Json {
   battery_left_m: Int,
 }
 
+// How many ways the searches of one report may compare between them, before they hurry. It takes
+// several seconds, and a request has 30.
+const report_patience = 20_000_000
+
 pub fn reports(
   wires: Wires,
   routes: [Route],
@@ -36,6 +40,11 @@ pub fn reports(
   stop_worth: StopWorth,
 ) -> List<RouteReport> {
   claim cover(wires, routes, types, result)
+
+  // However many routes and types there are, no search is allowed more than its share.
+  claim before Course.find_trip(patience: allowed) {
+    allowed * routes.count(route => is_touched(wires, route)) * types.size <= report_patience
+  }
 
   routes.filter_map(route => report(wires, route, types, stop_worth))
 }
