@@ -184,7 +184,7 @@ pub fn Course.find_trip(
   spans: [Span],
   range_m: Range,
   stop_worth: StopWorth,
-  patience: Size = 300_000,
+  patience: Size,
 ) -> Found? {
   proved require @is_on(spans)
   claim if result is some(found) { safety.is_trip(spans, @route, range_m, found.steps) }

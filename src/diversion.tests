@@ -22,7 +22,9 @@ fn driven(
   stop_worth: StopWorth = 1_000,
 ) -> List<Int>? {
   course = Course.of(spans, route.map(span => Stretch { span, stops: ["stop {span}"] }))
-  (try course.find_trip(spans, range_m, stop_worth)).steps.map(step => Int(step.leg.span))
+  (try course.find_trip(spans, range_m, stop_worth, patience: 10_000)).steps.map(
+    step => Int(step.leg.span)
+  )
 }
 
 test "a bus takes the long wired way round, unless its battery lasts for the short one" {

@@ -29,8 +29,9 @@ pub data Leg is Json {
   battery_left_m: Int,
 }
 
-// How many ways the searches of one report may compare between them, before they hurry. It takes
-// several seconds, and a request has 30.
+// How many ways one search may compare before it hurries, and all of a report's searches between
+// them. The first keeps a report within a request's memory, and the second within its time.
+const search_patience = 300_000
 const report_patience = 20_000_000
 
 pub fn reports(
@@ -46,11 +47,19 @@ pub fn reports(
     allowed * routes.count(route => is_touched(wires, route)) * types.size <= report_patience
   }
 
-  routes.filter_map(route => report(wires, route, types, stop_worth))
+  touched = routes.count(route => route.path.any(stretch => wires.is_disrupted(stretch.span)))
+  patience = min(search_patience, report_patience / max(touched * types.size, 1))
+  routes.filter_map(route => report(wires, route, types, stop_worth, patience))
 }
 
 // Returns none for a route that the outage doesn't touch.
-fn report(wires: Wires, route: Route, types: [VehicleType], stop_worth: StopWorth) -> RouteReport? {
+fn report(
+  wires: Wires,
+  route: Route,
+  types: [VehicleType],
+  stop_worth: StopWorth,
+  patience: Size,
+) -> RouteReport? {
   claim (result is not none) == is_touched(wires, route)
   claim if result is some(sent) { is_report_on(wires, route, types, sent) }
 
@@ -58,7 +67,8 @@ fn report(wires: Wires, route: Route, types: [VehicleType], stop_worth: StopWort
   if disrupted_spans.is_empty() { return none }
 
   course = Course.of(wires.spans, path_of(wires, route))
-  vehicle_types = types.map(vehicle_type => advise(wires, course, vehicle_type, stop_worth))
+  vehicle_types =
+    types.map(vehicle_type => advise(wires, course, vehicle_type, stop_worth, patience))
   RouteReport { route: route.name, disrupted_spans, vehicle_types }
 }
 
@@ -76,11 +86,12 @@ fn advise(
   course: Course,
   vehicle_type: VehicleType,
   stop_worth: StopWorth,
+  patience: Size,
 ) -> Advice {
   proved require course.is_on(wires.spans)
   claim is_advice_for(wires, course.route, vehicle_type, result)
 
-  found = course.find_trip(wires.spans, vehicle_type.battery_range_m, stop_worth)
+  found = course.find_trip(wires.spans, vehicle_type.battery_range_m, stop_worth, patience)
     else return Advice { vehicle_type: vehicle_type.name, outcome: :no_way, trip: none }
 
   keeps_route =
