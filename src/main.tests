@@ -1,4 +1,5 @@
 import keys
+import tasks
 import server/access_test { Customer }
 import server/scenarios { anonymous }
 import server/test_db
@@ -14,6 +15,33 @@ test "only an admin hands out tokens, and a new token ends the last one" {
     expect eva.post("/accounts/2/token", "").status() == 403
     expect admin().post("/accounts/2/token", "").status() == 201
     expect eva.put("/streets/Husova", "").status() == 401
+  })
+}
+
+test "a request does nothing if its token is ended while its body is on the way" {
+  (role, method, path, body) = each(
+    ("admin", "POST", "/accounts", `{"name":"back door","role":"admin"}`),
+    ("engineer", "PUT", "/connections/ab/bc", `{"is_wired":false}`),
+    ("dispatcher", "PUT", "/disruptions/works", `{"closed_streets":["Husova"]}`),
+    ("dispatcher", "POST", "/diversions/preview", `{"closed_streets":["Husova"]}`),
+  )
+  (ending, ending_path, ended) =
+    each(("DELETE", "/accounts/3", 204), ("POST", "/accounts/3/token", 201))
+  with_server(() => {
+    _ = scenes.add_town()
+    leaver = add_account("leaver", role).with_slow_body(1s)
+    records = ["/connections", "/disruptions"]
+    before = records.map(listing => admin().get(listing).body)
+
+    statuses = tasks.map_index(2, who => {
+      if who == 0 { return leaver.call(method, path, body).status() }
+      scenarios.wait(500ms)
+      admin().call(ending, ending_path, "").status()
+    })
+
+    expect statuses == [401, ended]
+    expect records.map(listing => admin().get(listing).body) == before
+    expect not admin().get("/accounts").contains("back door")
   })
 }
 
