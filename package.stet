@@ -8,3 +8,7 @@ limits src/main.stet
   // These two files say which rows a statement can reach.
   only src/access, src/database may use server/tables
   nobody may use db.unchecked
+
+  // The library's callers are checked once, before the body is read, so a token could have been
+  // ended by the time that the handler runs. Use the roles in src/access.stet.
+  nobody may use http.SignedIn.admit, http.Staff.admit, verbs.HasRole.admit
