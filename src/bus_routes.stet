@@ -2,12 +2,11 @@
 import json { Json }
 import sql { Row }
 import server/db { Tx }
-import server/http
 import server/verbs { Verbs }
 import ./access { Dispatcher, Engineer }
 import ./names { Name }
 
-pub fn add_routes(edit router: http.Router<Text>) {
+pub fn add_routes(edit router: access.Router) {
   router.query("GET /routes", list_routes)
   router.change("PUT /routes/:name", put_route)
   router.change("DELETE /routes/:name", delete_route)

@@ -14,7 +14,7 @@ import ./network { Connection }
 import ./route_reports { RouteReport }
 import ./wires { Wires }
 
-pub fn add_routes(edit router: http.Router<Text>) {
+pub fn add_routes(edit router: access.Router) {
   // A wide shutdown in a large city can take longer than a request usually may.
   router.with(http.Options { slow: :finish }, group => {
     group.read("GET /diversions", show_diversions)

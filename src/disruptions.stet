@@ -4,13 +4,12 @@ import format
 import json { Json }
 import sql { Row }
 import server/db { Tx }
-import server/http
 import server/verbs { Verbs }
 import ./access { Dispatcher }
 import ./names { Name }
 import ./refusals
 
-pub fn add_routes(edit router: http.Router<Text>) {
+pub fn add_routes(edit router: access.Router) {
   router.query("GET /disruptions", list_disruptions)
   router.change("PUT /disruptions/:name", put_disruption)
   router.change("DELETE /disruptions/:name", delete_disruption)

@@ -4,13 +4,12 @@ import format
 import json { Json }
 import sql { Row }
 import server/db { Tx }
-import server/http
 import server/verbs { Verbs }
 import ./access { Dispatcher, Engineer }
 import ./driving { Poles, Range }
 import ./names { Name }
 
-pub fn add_routes(edit router: http.Router<Text>) {
+pub fn add_routes(edit router: access.Router) {
   router.query("GET /vehicle-types", list_vehicle_types)
   router.change("PUT /vehicle-types/:name", put_vehicle_type)
   router.change("DELETE /vehicle-types/:name", delete_vehicle_type)

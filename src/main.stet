@@ -18,7 +18,7 @@ import ./fleet
 import ./network
 import ./refusals
 
-fn add_routes(edit router: http.Router<Text>) {
+fn add_routes(edit router: access.Router) {
   // Records are saved and removed by name, so a write that's sent twice does no harm.
   router.ignore_idempotency_keys()
 

@@ -4,14 +4,13 @@ import format
 import json { Json }
 import sql { Row }
 import server/db { Tx }
-import server/http
 import server/verbs { Verbs }
 import ./access { Dispatcher, Engineer }
 import ./driving { Length }
 import ./names { Name }
 import ./refusals
 
-pub fn add_routes(edit router: http.Router<Text>) {
+pub fn add_routes(edit router: access.Router) {
   router.read("GET /streets", list_streets)
   router.change("PUT /streets/:name", put_street)
   router.change("DELETE /streets/:name", delete_street)
