@@ -14,6 +14,7 @@ import random
 import subprocess
 import threading
 import time
+import urllib.parse
 
 SIDE = int(os.environ.get("SIDE", 25))
 TOKEN = "the admin's token for this script"
@@ -22,15 +23,19 @@ rng = random.Random(1)
 local = threading.local()
 
 
-def call(method, path, body=None):
+def send(method, path, body=None):
     if not hasattr(local, "connection"):
         local.connection = http.client.HTTPConnection("127.0.0.1", int(os.environ["PORT"]))
-    sent = None if body is None else json.dumps(body)
+    sent = None if body is None else json.dumps(body, separators=",:", ensure_ascii=False).encode()
     headers = {"authorization": f"Bearer {TOKEN}", "content-type": "application/json"}
-    local.connection.request(method, path, sent, headers)
+    local.connection.request(method, urllib.parse.quote(path, safe="/?="), sent, headers)
     reply = local.connection.getresponse()
-    text = reply.read()
-    assert reply.status in (200, 204), (method, path, reply.status, text)
+    return reply.status, reply.read()
+
+
+def call(method, path, body=None):
+    status, text = send(method, path, body)
+    assert status in (200, 204), (method, path, status, text)
     return json.loads(text) if text else None
 
 
