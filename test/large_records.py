@@ -6,14 +6,37 @@ It may refuse them. But whatever it accepts, every dispatcher still has to get t
 import city
 from city import call, send
 
+# Each list that a dispatcher fills, and the records that its names refer to.
+LISTS = {"closed_streets": "streets", "closed_spans": "spans", "dead_sections": "sections"}
+
+# The shortest name makes the most rows of a request, and the longest makes the most bytes of a row.
+NAMES = ["S", "🚎" * 100]
+
+
+def remove_disruptions():
+    for disruption in call("GET", "/disruptions"):
+        call("DELETE", f"/disruptions/{disruption['name']}")
+
+
+def most_in_a_request(name):
+    return 1_000_000 // (len(name.encode()) + 3)
+
+
+def save_largest(path, name, body_of):
+    """Saves this name as many times as it's accepted, to within a half, and returns how many."""
+    count = most_in_a_request(name)
+    while count > 0 and (status := send("PUT", path, body_of([name] * count))[0]) != 204:
+        assert status in (400, 409), (path, status)
+        count //= 2
+    return count
+
 
 def check_repeated_section():
     call("PUT", "/sections/S")
     for number in range(5):
         send("PUT", f"/disruptions/{number}", {"dead_sections": ["S"] * 250_000})
     call("GET", "/diversions")
-    for disruption in call("GET", "/disruptions"):
-        call("DELETE", f"/disruptions/{disruption['name']}")
+    remove_disruptions()
 
 
 def check_crowded_route():
@@ -24,7 +47,47 @@ def check_crowded_route():
     call("POST", "/diversions/preview", city.OUTAGES["one span"])
 
 
+def check_any_disruptions(field, name):
+    """A dispatcher goes on saving the largest disruption that's accepted, until none is."""
+    call("PUT", f"/{LISTS[field]}/{name}", city.spans["0.0-1.0"] if field == "closed_spans" else None)
+    saved = 0
+    for number in range(100):
+        count = save_largest(f"/disruptions/{number}{name[2:]}", name, lambda names: {field: names})
+        if count == 0:
+            break
+        saved += count
+        call("GET", "/diversions")
+
+    assert sum(len(disruption[field]) for disruption in call("GET", "/disruptions")) == saved > 0
+    call("POST", "/diversions/preview", {field: [name] * most_in_a_request(name)})
+    remove_disruptions()
+
+
+def check_any_routes(name, span_count):
+    """An engineer saves routes with as many stops as are accepted, and a closure misses them all."""
+    first, *middle, last = [f"{x}.4-{x + 1}.4" for x in range(span_count + 2)]
+    call("PUT", f"/spans/{last}", {**city.spans[last], "can_raise_poles": True})
+
+    def route_with(stops):
+        path = [{"span": span, "stops": stops[at::span_count]} for at, span in enumerate(middle)]
+        return {"path": [{"span": first}, *path, {"span": last}]}
+
+    counts = {route: save_largest(f"/routes/{route}", name, route_with) for route in "012"}
+    call("GET", "/routes")
+    report = call("POST", "/diversions/preview", {"closed_spans": middle})
+    advised = {entry["route"]: entry["vehicle_types"] for entry in report["routes"]}
+    for route, count in counts.items():
+        missed = [advice["trip"]["missed_stops"] for advice in advised[route] if "trip" in advice]
+        assert count > 0 and len(missed) > 5 and all(stops == [name] * count for stops in missed)
+
+
 city.RANGES.update({f"{km}km": km * 1_000 for km in range(1, 11)})
 with city.recorded_city():
+    for name in NAMES:
+        for field in LISTS:
+            check_any_disruptions(field, name)
+        for span_count in [1, 20]:
+            check_any_routes(name, span_count)
+
     check_repeated_section()
     check_crowded_route()
