@@ -69,7 +69,7 @@ An `outcome` is `keeps_route` (on the battery), `diverted` or `no_way`. `added_m
 | `/positions/:vehicle` | dispatcher | `span`, `poles` (`up` or `down`), `battery_m` |
 | `/disruptions/:name` | dispatcher | Any of the lists `closed_streets`, `closed_spans` and `dead_sections` |
 
-A name has up to 100 characters, with no slash, and doesn't begin with a space or a dot. A span is up to 100 km, a range up to 1,000 km, and a route up to 1,000 spans. A bad or unknown field gets 400. Naming something that isn't recorded, breaking a connection or a route, or removing what's in use gets 409.
+A name has up to 100 characters, with no slash, and doesn't begin with a space or a dot. A span is up to 100 km, a range up to 1,000 km, and a route up to 1,000 spans and 1,000 stops. A bad or unknown field gets 400. Naming something that isn't recorded, breaking a connection or a route, or removing what's in use gets 409. So does a disruption that would bring the lists of all those in force to over 20,000 names, counting repeats.
 
 ## What's proved
 

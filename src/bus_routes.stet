@@ -17,8 +17,13 @@ pub data Stretch is Json, Row { span: Name, stops: List<Name> = [] }
 
 type Path = List<Stretch> where 1 <= it.size <= 1_000, "must have 1 to 1,000 spans"
 
+// A report lists a route's missed stops once for each vehicle type. This isn't part of `Path`, so
+// that a route that was saved with more can still be read.
+type NewPath = Path
+  where it.sum(stretch => stretch.stops.size) <= 1_000, "must have at most 1,000 stops"
+
 pub data Route is Json { name: Name, path: Path }
-data RouteFields is Json { path: Path }
+data RouteFields is Json { path: NewPath }
 
 // A foreign key holds each row to a connection from the span before it.
 data StretchRow is Row { route: Name, position: Int, previous_span: Name?, stretch: Stretch }

@@ -32,6 +32,18 @@ test "a route with a gap is refused, and the old one stays" {
   })
 }
 
+test "a route has up to 1,000 stops, over all of its spans" {
+  (on_last, status) = each((400, 204), (401, 400))
+  path = [("ab", 600), ("bc", on_last)].map(((span, count)) => Stretch {
+    span,
+    stops: List.filled(count, Name("Most")),
+  })
+
+  with_server(() => {
+    expect add_town().put("/routes/32", json.object().put("path", path).finish()).status() == status
+  })
+}
+
 test "a connection can't be removed from under a route" {
   with_server(() => {
     eva = add_town()

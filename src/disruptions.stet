@@ -4,6 +4,7 @@ import format
 import json { Json }
 import sql { Row }
 import server/db { Tx }
+import server/row
 import server/verbs { Verbs }
 import ./access { Dispatcher }
 import ./names { Name }
@@ -71,6 +72,10 @@ fn list_disruptions(_: Dispatcher, edit tx: Tx) -> List<Disruption> {
   })
 }
 
+// Every report reads all of the targets, so too many would leave every dispatcher without one. This
+// is enough to close each span of a very large city twice over.
+const max_targets = 20_000
+
 fn put_disruption(_: Dispatcher, edit tx: Tx, name: Name, outage: Outage) {
   rows = outage.closed_streets.map(street => Target { name, street })
     + outage.closed_spans.map(span => Target { name, span })
@@ -80,6 +85,13 @@ fn put_disruption(_: Dispatcher, edit tx: Tx, name: Name, outage: Outage) {
   }
 
   tx.execute("delete from disruption where name = {name}")
+  if row.required(tx.one<Int>("select count(*) from disruption")) + rows.size > max_targets {
+    fail error.conflict(
+      "The disruptions in force may name up to 20,000 things between them.",
+      code: "too_many",
+    )
+  }
+
   _ = tx.insert_all_into("disruption", rows)
 }
 

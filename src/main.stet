@@ -41,7 +41,8 @@ fn main() {
     fail config.invalid("ADMIN_TOKEN", "it's under 16 bytes, so it could be guessed")
   }
 
-  http_config = http.Config { max_body: 1 << 20, staff_role: Int(Role.admin) }
+  // Reading the most disruptions that are accepted takes too near the usual 250 ms of CPU time.
+  http_config = http.Config { max_body: 1 << 20, cpu: 1s, staff_role: Int(Role.admin) }
 
   // Check the settings first, since a migration can't be undone.
   http_config.validate(host)

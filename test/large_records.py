@@ -3,6 +3,8 @@
 
 It may refuse them. But whatever it accepts, every dispatcher still has to get their reports.
 """
+import concurrent.futures
+
 import city
 from city import call, send
 
@@ -22,9 +24,8 @@ def most_in_a_request(name):
     return 1_000_000 // (len(name.encode()) + 3)
 
 
-def save_largest(path, name, body_of):
-    """Saves this name as many times as it's accepted, to within a half, and returns how many."""
-    count = most_in_a_request(name)
+def save_largest(path, name, count, body_of):
+    """Saves a list of `count` names, halving it until it's accepted, and returns its size."""
     while count > 0 and (status := send("PUT", path, body_of([name] * count))[0]) != 204:
         assert status in (400, 409), (path, status)
         count //= 2
@@ -50,9 +51,10 @@ def check_crowded_route():
 def check_any_disruptions(field, name):
     """A dispatcher goes on saving the largest disruption that's accepted, until none is."""
     call("PUT", f"/{LISTS[field]}/{name}", city.spans["0.0-1.0"] if field == "closed_spans" else None)
-    saved = 0
+    saved, count = 0, most_in_a_request(name)
     for number in range(100):
-        count = save_largest(f"/disruptions/{number}{name[2:]}", name, lambda names: {field: names})
+        path = f"/disruptions/{number}{name[2:]}"
+        count = save_largest(path, name, count, lambda names: {field: names})
         if count == 0:
             break
         saved += count
@@ -60,6 +62,21 @@ def check_any_disruptions(field, name):
 
     assert sum(len(disruption[field]) for disruption in call("GET", "/disruptions")) == saved > 0
     call("POST", "/diversions/preview", {field: [name] * most_in_a_request(name)})
+    remove_disruptions()
+
+
+def check_limit_on_disruptions():
+    """Each of these closes the whole city. Eight fit, and leave room for 800 more names."""
+    everything = {"closed_spans": list(city.spans)}
+    with concurrent.futures.ThreadPoolExecutor(12) as pool:
+        replies = list(pool.map(lambda n: send("PUT", f"/disruptions/{n}", everything), range(12)))
+    assert sorted(status for status, _ in replies) == [204] * 8 + [409] * 4, replies
+
+    # One that's replaced doesn't count against itself, and one that's refused leaves the last.
+    for count, status in [(800, 204), (800, 204), (801, 409)]:
+        assert send("PUT", "/disruptions/last", {"closed_streets": ["row4"] * count})[0] == status
+    assert call("GET", "/disruptions")[-1]["closed_streets"] == ["row4"] * 800
+    assert len(call("GET", "/diversions")["cut_off"]) == len(city.vehicles)
     remove_disruptions()
 
 
@@ -72,7 +89,8 @@ def check_any_routes(name, span_count):
         path = [{"span": span, "stops": stops[at::span_count]} for at, span in enumerate(middle)]
         return {"path": [{"span": first}, *path, {"span": last}]}
 
-    counts = {route: save_largest(f"/routes/{route}", name, route_with) for route in "012"}
+    most = most_in_a_request(name)
+    counts = {route: save_largest(f"/routes/{route}", name, most, route_with) for route in "012"}
     call("GET", "/routes")
     report = call("POST", "/diversions/preview", {"closed_spans": middle})
     advised = {entry["route"]: entry["vehicle_types"] for entry in report["routes"]}
@@ -83,6 +101,7 @@ def check_any_routes(name, span_count):
 
 city.RANGES.update({f"{km}km": km * 1_000 for km in range(1, 11)})
 with city.recorded_city():
+    check_limit_on_disruptions()
     for name in NAMES:
         for field in LISTS:
             check_any_disruptions(field, name)
