@@ -389,6 +389,9 @@ test "the server reports on just the records that were last saved" {
       expect eva.get("/diversions").body == json.encode(expected)
       for route in expected.routes {
         outcomes.extend(route.vehicle_types.map(each_type => each_type.outcome))
+
+        // The claims would allow a report whose searches had no patience at all.
+        expect route.vehicle_types.all(each_type => each_type.trip?.is_best != false)
       }
 
       cut_off_count += expected.cut_off.size

@@ -106,6 +106,7 @@ fn advise(
 
 fn describe(wires: Wires, path: [Stretch], found: Found) -> Trip {
   claim shows(wires, path, found.steps, result)
+  claim result.is_best == found.is_best
 
   // A stop is reported if the trip doesn't serve its stretch, and only then.
   claim every at, stretch in path {
