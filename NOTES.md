@@ -8,10 +8,19 @@
   serve one more. So the best has the least sum of its meters off the route and a price for each
   missed stop. That price is 1,000 m unless the dispatcher gives another.
 - **May a route be cut short?** It's taken that it may not. If a bus can't drive the route's first
-  or last span, the answer is that there's no way.
+  or last span, the answer is that there's no way. So one closed span at a terminus leaves the whole
+  route without advice. The alternative is to turn back early, at places recorded for that.
 - **May a trip end with the poles down?** Not under a live wire, since the next trip would start on
-  a spent battery. So there's no way if no marked place can be reached before the terminus. Where
-  the terminus has no live wire, record the route out and back as one, so that one charge covers both.
+  a spent battery. So there's no way if no marked place can be reached before the terminus.
+- **Should a bus be able to get back from a terminus that has no live wire?** Each route is judged
+  alone, from a full battery, and may begin with its poles up. So if a shutdown leaves 400 m dead on
+  each side of a terminus, a bus with 500 m of range is told to keep its route both out and back,
+  though it can't do both. Nor is it told where to raise its poles, if the way back begins under a
+  live wire. **Record each route out and back as one,** and both are checked. The alternative is to
+  record which route follows which, or to ask that every trip ends within reach of a marked place.
+- **How large can the network be, and how many ask at once?** The engineers' records aren't limited
+  in number, and each report is worked out afresh. README.md says where that stops working. The
+  alternatives are a quota on those records, and one answer shared by everyone who asks at once.
 
 ## Rules that must always hold
 1. A vehicle without a battery is never sent along a dead or unwired span.
@@ -22,6 +31,8 @@
 5. A dispatcher is told of every stop that a diversion misses.
 6. A dispatcher is told of every vehicle that can't get back to its depot.
 7. Only engineers change the record of the wires.
+8. A request whose token is ended before its body has arrived does nothing.
+9. No amount of disruptions that a dispatcher can save leaves the desk unable to read them.
 
 ## Other rules that a user would notice
 - A bus drives each span with its poles up all the way or down all the way. To lower them for less,
@@ -41,4 +52,6 @@
 - A vehicle is listed as cut off even if no disruption is to blame. One with no position is taken to
   be in its depot, and a position stands until it's replaced or removed.
 - If a type's range is lowered after a position was reported, the smaller of the two counts.
+- `ADMIN_TOKEN` only ends when the server is started with another. Removing the account named
+  admin, or giving it a new token, doesn't end it.
 - Names are compared exactly, so Husova, husova and Husová are three streets.

@@ -53,7 +53,7 @@ Every request but `GET /healthz` needs a bearer token. The roles are `dispatcher
 | `POST /accounts`, `GET /accounts`, `DELETE /accounts/:id` | For admins. An account has a `name` and a `role` |
 | `POST /accounts/:id/token` | For admins. Gives the account a new token, and ends its last |
 
-An `outcome` is `keeps_route` (on the battery), `diverted` or `no_way`. `added_m` is negative if the trip is shorter than the route. Both reports take `?stop_worth_m=`, which is how many meters of detour one more stop is worth, from 1 to 100,000 (1,000 by default). `is_best` is false if there were too many ways of sharing the battery among detours to compare them all. The trip is then as safe as any other, but there may be a better one.
+An `outcome` is `keeps_route` (on the battery), `diverted` or `no_way`. `added_m` is negative if the trip is shorter than the route. Both reports take `?stop_worth_m=`, which is how many meters of detour one more stop is worth, from 1 to 100,000 (1,000 by default). `is_best` is false if there were too many ways to compare them all, which happens sooner when many routes and types are in one report. The trip is then as safe as any other, but there may be a better one.
 
 `PUT` saves or replaces a record, `DELETE` removes it, and anyone who's signed in can list them, as in `GET /spans`.
 
@@ -80,6 +80,7 @@ These hold for every report and every preview, of the records that it read. A pr
 - A type is told `no_way` only if no trip on that type's range keeps the rules below.
 - A trip's missed stops are those on the parts of the route that it doesn't serve, in the route's order, and once for each call that's missed (5).
 - `added_m` is the trip's length less the route's. The outcome is `keeps_route` just when the trip serves the whole route with no detour.
+- A report's searches share one allowance of ways to compare before they hurry. That a search keeps to its share is only tested.
 
 **Each trip that's shown** (src/safety.stet)
 - With no battery, every span is driven with the poles up under a live wire (1). With one, the poles are down wherever there's no live wire.
@@ -93,7 +94,7 @@ These hold for every report and every preview, of the records that it read. A pr
 
 ### Where the proofs stop
 
-They begin with what `Records.load` returns in src/desk.stet, and end with the report that the handler returns. So they don't cover the SQL, the gathering of its rows into routes and disruptions, or the writing of the JSON. They say that a report is right, but not that one is always sent, or that its trips are the best.
+They begin with what `Records.load` returns in src/desk.stet, and end with the report that the handler returns. So they don't cover the SQL, the gathering of its rows into routes and disruptions, or the writing of the JSON. They say that a report is right, but not that one is always sent, or that its trips are the best. Each trip begins on a full battery, with its poles up if it likes, so nothing is proved about driving one route after another.
 
 ## What's checked at run time
 
@@ -107,5 +108,12 @@ They begin with what `Records.load` returns in src/desk.stet, and end with the r
 - That a report reads just the records that were last saved, with every disruption in force, and is either whole or refused if the database or the server fails.
 - The report's JSON, and that cut-off vehicles are listed once each, in the order of their names.
 - That only engineers and admins change the record of the wires (7). Every route is tried with every role.
+- That a request does nothing if its token is ended while its body is on the way (8).
+- That the most disruptions that are accepted, and routes with the most stops, can still be listed and reported on (9). test/large_records.py tries each list with the shortest names and the longest.
 - The other refusals, and requests that race.
-- Speed. test/city.py drives every proposed trip in a city of 2,400 spans, and works out for itself which routes are disrupted and which vehicles are cut off. A report there takes up to about 1.5 s, and at 9,800 spans about 2.5 s.
+- Speed. test/city.py drives every proposed trip in a city of 2,400 spans, and works out for itself which routes are disrupted and which vehicles are cut off. A report there takes up to about 2 s on four cores.
+
+## Where it gets too slow
+
+- slow/busy_city.py shuts down half of a city with 9,800 spans, 51 routes and 14 vehicle types, and its report takes about 14 s on four cores. Four such reports at once take no longer, but ten at once all ran out of time. Forty reports at once on one dead section take 5 s.
+- A closure on 400 routes of 1,000 spans each takes 28 s with four types, which is nearly all that a request has.
