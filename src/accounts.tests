@@ -1,4 +1,5 @@
 import keys
+import random
 import server/scenarios { TestClient }
 import server/test_db
 import ./scenes { admin, with_server, with_server_after, with_token }
@@ -43,4 +44,45 @@ test "a token that the admin's account was given in the past no longer works" {
       expect admin().get("/accounts").status() == 200
     },
   )
+}
+
+// Someone who was given an account's token, and whether the desk has since said that it's ended.
+data Holder { client: TestClient, account: Int, is_ended: Bool = false }
+
+// It goes by what the desk answers, and doesn't know which accounts are special.
+test "a token works until the desk says that its account was removed or its token replaced" {
+  var rng = random.new(each(0..3))
+  with_server(() => {
+    var holders: List<Holder> = [Holder { client: admin(), account: 1 }]
+    for turn in 0..30 {
+      account = rng.between(0, holders.size + 1)
+      reply = match rng.below(3) {
+        0 => admin().delete("/accounts/{account}")
+        1 => admin().post("/accounts/{account}/token", "")
+        else => {
+          role = access.Role.all[rng.below(3)].name
+          body = json.object().text("name", "person {turn}").text("role", role).finish()
+          expect admin().post("/accounts", body).status() == 201
+          continue
+        }
+      }
+
+      for edit holder in holders {
+        if holder.account == account and reply.status() < 300 { holder.is_ended = true }
+      }
+
+      if reply.status() == 201 {
+        holders.push(Holder {
+          client: with_token("holder {turn}", reply.text_at("token")),
+          account,
+        })
+      }
+
+      for holder in holders {
+        expect holder.client.get("/streets").status() == if holder.is_ended { 401 } else { 200 }
+      }
+    }
+
+    expect holders.any(holder => holder.is_ended)
+  })
 }
