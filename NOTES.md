@@ -33,6 +33,8 @@
 7. Only engineers change the record of the wires.
 8. A request whose token is ended before its body has arrived does nothing.
 9. No amount of disruptions that a dispatcher can save leaves the desk unable to read them.
+10. When the desk says that an account was removed or its token replaced, its old token no longer
+    works.
 
 ## Other rules that a user would notice
 - A bus drives each span with its poles up all the way or down all the way. To lower them for less,
@@ -52,6 +54,7 @@
 - A vehicle is listed as cut off even if no disruption is to blame. One with no position is taken to
   be in its depot, and a position stands until it's replaced or removed.
 - If a type's range is lowered after a position was reported, the smaller of the two counts.
-- `ADMIN_TOKEN` only ends when the server is started with another. Removing the account named
-  admin, or giving it a new token, doesn't end it.
+- `ADMIN_TOKEN` is the only token of account 1, and ends only when the server is started with
+  another. A token that the database holds for that account gets 401.
+- If account 1 was removed from an older database, it stays unlisted, and `ADMIN_TOKEN` still works.
 - Names are compared exactly, so Husova, husova and Husová are three streets.

@@ -44,7 +44,7 @@ It listens on 127.0.0.1:8080, unless `HOST` or `PORT` say otherwise. This record
 
 ## The API
 
-Every request but `GET /healthz` needs a bearer token. The roles are `dispatcher`, `engineer` and `admin`, and each may do what those before it may. `ADMIN_TOKEN` is an admin's.
+Every request but `GET /healthz` needs a bearer token. The roles are `dispatcher`, `engineer` and `admin`, and each may do what those before it may. `ADMIN_TOKEN` is the token of account 1, which is named admin. Removing that account or giving it a new token gets 409, so to end the token, restart the server with another.
 
 | Request | Does |
 |-|-|
@@ -109,6 +109,7 @@ They begin with what `Records.load` returns in src/desk.stet, and end with the r
 - The report's JSON, and that cut-off vehicles are listed once each, in the order of their names.
 - That only engineers and admins change the record of the wires (7). Every route is tried with every role.
 - That a request does nothing if its token is ended while its body is on the way (8).
+- That a token stops working when the desk says that its account was removed or its token replaced (10).
 - That the most disruptions that are accepted, and routes with the most stops, can still be listed and reported on (9). test/large_records.py tries each list with the shortest names and the longest.
 - The other refusals, and requests that race.
 - Speed. test/city.py drives every proposed trip in a city of 2,400 spans, and works out for itself which routes are disrupted and which vehicles are cut off. A report there takes up to about 2 s on four cores.

@@ -68,8 +68,8 @@ fn check_token(edit tx: Tx, caller: SignedIn<Token>) {
 
 // ## Signing in
 
-// The first migration adds this account, which is an admin.
-const admin_id: Str = "1"
+// The first migration adds this account, which is an admin. Its only token is ADMIN_TOKEN.
+pub const admin_id = 1
 
 data TokenOwner is Row { id: Int, role: Role }
 
@@ -88,12 +88,15 @@ pub fn sign_in(request: http.SignInRequest, admin_token: keys.Key) -> auth.SignI
 
   auth.by_hash_with_id(request.bearer(), hash => {
     owner = Accounts.whole().find_by_token<TokenOwner>("token_hash", hash) else return :unknown
+
+    // An older database may have a token for this account, and no request could end it.
+    if owner.id == admin_id { return :unknown }
     :found(Token.stored(StoredToken { account_id: owner.id, hash }), Int(owner.role))
   }, caller_id)
 }
 
 fn caller_id(token: Token) -> Text {
-  if token is :stored(stored) { "{stored.account_id}" } else { admin_id }
+  if token is :stored(stored) { "{stored.account_id}" } else { "{admin_id}" }
 }
 
 // ## Accounts

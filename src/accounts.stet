@@ -1,4 +1,5 @@
 // Admins keep the accounts, and hand out their tokens.
+import error
 import json { Json }
 import sql { Row }
 import server/auth
@@ -33,12 +34,22 @@ fn add_account(admin: Admin, edit tx: Tx, new: NewAccount) -> Created<Added> {
 }
 
 fn delete_account(admin: Admin, edit tx: Tx, id: Int) {
+  check_token_can_end(id)
   tx.must_change("delete from {access.accounts(admin)} where id = {id}")
 }
 
 // The account's last token stops working. `must_change` fails with 404 if no row matches.
 fn replace_token(admin: Admin, edit tx: Tx, id: Int) -> http.Response {
+  check_token_can_end(id)
   token = auth.new_token()
   tx.must_change("update {access.accounts(admin)} set token_hash = {token.hash} where id = {id}")
   http.json_with_token(201, "token", token)
+}
+
+fn check_token_can_end(id: Int) {
+  if id != access.admin_id { return }
+  fail error.conflict(
+    "This account's token is a setting. To end it, restart the server with another ADMIN_TOKEN.",
+    code: "token_is_setting",
+  )
 }

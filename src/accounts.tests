@@ -11,7 +11,7 @@ fn expect_admin_is_kept(caller: TestClient) {
   before = test_db.rows("select account::text from account order by id")
   for reply in [caller.delete("/accounts/1"), caller.post("/accounts/1/token", "")] {
     expect reply.status() == 409
-    expect reply.contains("Restart the server with another ADMIN_TOKEN")
+    expect reply.contains("restart the server with another ADMIN_TOKEN")
   }
 
   expect test_db.rows("select account::text from account order by id") == before
@@ -53,16 +53,16 @@ data Holder { client: TestClient, account: Int, is_ended: Bool = false }
 test "a token works until the desk says that its account was removed or its token replaced" {
   var rng = random.new(each(0..3))
   with_server(() => {
-    var holders: List<Holder> = [Holder { client: admin(), account: 1 }]
-    for turn in 0..30 {
-      account = rng.between(0, holders.size + 1)
-      reply = match rng.below(3) {
+    var holders: List<Holder> = [Holder { client: admin(), account: 1 }], last_id = 1
+    for turn in 0..40 {
+      account = rng.between(1, last_id + 1)
+      reply = match rng.below(6) {
         0 => admin().delete("/accounts/{account}")
-        1 => admin().post("/accounts/{account}/token", "")
+        1..=3 => admin().post("/accounts/{account}/token", "")
         else => {
           role = access.Role.all[rng.below(3)].name
           body = json.object().text("name", "person {turn}").text("role", role).finish()
-          expect admin().post("/accounts", body).status() == 201
+          last_id = admin().post("/accounts", body).int_at("id")
           continue
         }
       }
