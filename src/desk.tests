@@ -4,7 +4,7 @@ import random { Rng }
 import tasks
 import server/scenarios { Reply, TestClient }
 import ./names { Name }
-import ./scenes { add_account, add_fleet, add_town, position, save, with_server }
+import ./scenes { add_account, add_fleet, add_span, add_town, position, save, with_server }
 
 with scenarios
 with keys.Keys, KeyChecks = scenes.fake_keys()
@@ -249,6 +249,124 @@ test "a report that races a change sees all of it or none" {
 
     after = dan.get("/diversions").body
     expect before != after and bodies.all(body => body == before or body == after)
+  })
+}
+
+// ## A terminus with no live wire
+
+// Section B is dead. Poles can be raised at the start of ab and of ba.
+//
+//        --- ab -->   --- bc -->
+//      a  300 m, A  b  400 m, B  c
+//        <-- ba ---   <-- cb ---
+fn with_dead_terminus(scene: fn(TestClient)) {
+  with_server(() => {
+    eva = add_account("eva", "engineer")
+    for span in ["ab", "ba"] { add_span(eva, span, span, 300, "A", can_raise_poles: true) }
+    for span in ["bc", "cb"] { add_span(eva, span, span, 400, "B") }
+    for pair in ["ab/bc", "bc/cb", "cb/ba", "ba/ab"] {
+      save(eva, "/connections/{pair}", `{"is_wired":true}`)
+    }
+
+    save(eva, "/routes/There", `{"path":[{"span":"ab"},{"span":"bc"}]}`)
+    save(eva, "/routes/Back", `{"path":[{"span":"cb"},{"span":"ba"}]}`)
+    save(eva, "/disruptions/power", `{"dead_sections":["B"]}`)
+    scene(eva)
+  })
+}
+
+// Route Long comes from x by ya, which is closed. It can go round by a long wire or a short lane.
+fn add_long_route(eva: TestClient) {
+  for (span, length_m) in [("xy", 100), ("ya", 200), ("ya-ring", 900)] {
+    add_span(eva, span, span, length_m, "A")
+  }
+
+  add_span(eva, "ya-lane", "ya-lane", 250, none)
+  for pair in ["xy/ya", "ya/ab", "xy/ya-ring", "ya-ring/ab"] {
+    save(eva, "/connections/{pair}", `{"is_wired":true}`)
+  }
+
+  for pair in ["xy/ya-lane", "ya-lane/ab"] {
+    save(eva, "/connections/{pair}", `{"is_wired":false}`)
+  }
+
+  save(eva, "/routes/Long", `{"path":[{"span":"xy"},{"span":"ya"},{"span":"ab"},{"span":"bc"}]}`)
+  save(eva, "/disruptions/works", `{"closed_spans":["ya"]}`)
+}
+
+// What a bus with this range is told on this route. A report and a preview have to agree on it.
+fn told(eva: TestClient, route: Str, range_m: Int) -> Text {
+  save(eva, "/vehicle-types/T", json.object().int("battery_range_m", range_m).finish())
+  reply = eva.get("/diversions")
+  expect eva.post("/diversions/preview", `{"closed_spans":[]}`).body == reply.body
+
+  report = json.decode<Report>(reply.body)
+  sent = report.routes.first_where(entry => entry.route == route) else panic("it's disrupted")
+  outcome = sent.vehicle_types[0].outcome.name
+  trip = sent.vehicle_types[0].trip else return outcome
+  "{outcome}, {trip.added_m} m: {listed(trip.legs)}"
+}
+
+fn listed(legs: [route_reports.Leg]) -> Text {
+  legs.map(leg => "{leg.span} {leg.poles.name} {leg.battery_left_m}").join(", ")
+}
+
+test "a bus is sent to a dead terminus only if its battery lasts for the way out too" {
+  with_dead_terminus(eva => {
+    for range_m in [0, 500, 799] { expect told(eva, "There", range_m) == "no_way" }
+    expect told(eva, "There", 800) == "keeps_route, 0 m: ab up 800, bc down 400"
+    expect told(eva, "Back", 500) == "keeps_route, 0 m: cb down 100, ba up 100"
+  })
+}
+
+test "a way out goes on under a live wire as far as a marked place" {
+  with_dead_terminus(eva => {
+    add_span(eva, "ba", "ba", 300, "A", can_raise_poles: false)
+    expect told(eva, "There", 1_099) == "no_way"
+    expect told(eva, "There", 1_100) == "keeps_route, 0 m: ab up 1100, bc down 700"
+  })
+}
+
+test "no battery is enough if the way out is closed, unless it comes to a depot first" {
+  with_dead_terminus(eva => {
+    save(eva, "/disruptions/works", `{"closed_spans":["ba"]}`)
+    expect told(eva, "There", 1_000_000) == "no_way"
+
+    save(eva, "/depots/Komin", `{"junction":"b"}`)
+    expect told(eva, "There", 799) == "no_way"
+    expect told(eva, "There", 800) == "keeps_route, 0 m: ab up 800, bc down 400"
+
+    save(eva, "/depots/Komin", `{"junction":"c"}`)
+    expect told(eva, "There", 400) == "keeps_route, 0 m: ab up 400, bc down 0"
+  })
+}
+
+test "a bus takes a longer detour to save its battery for the way out" {
+  with_dead_terminus(eva => {
+    add_long_route(eva)
+    expect told(eva, "Long", 1_050)
+      == "diverted, 50 m: xy up 1050, ya-lane down 800, ab up 800, bc down 400"
+    expect told(eva, "Long", 1_049)
+      == "diverted, 700 m: xy up 1049, ya-ring up 1049, ab up 1049, bc down 649"
+  })
+}
+
+test "a trip that ends with its poles up may use all of its battery" {
+  with_dead_terminus(eva => {
+    add_long_route(eva)
+    _ = eva.delete("/disruptions/power")
+    expect told(eva, "Long", 250) == "diverted, 50 m: xy up 250, ya-lane down 0, ab up 0, bc up 0"
+  })
+}
+
+test "a terminus that was never wired needs a way out too" {
+  with_dead_terminus(eva => {
+    add_long_route(eva)
+    _ = eva.delete("/disruptions/power")
+    for span in ["bc", "cb"] { add_span(eva, span, span, 400, none) }
+    expect told(eva, "Long", 799) == "no_way"
+    expect told(eva, "Long", 800)
+      == "diverted, 700 m: xy up 800, ya-ring up 800, ab up 800, bc down 400"
   })
 }
 

@@ -42,7 +42,7 @@ pub fn save(client: TestClient, path: Str, body: Str = "") {
 }
 
 // A span's name begins with the letters of the junctions at its ends.
-fn add_span(
+pub fn add_span(
   engineer: TestClient,
   name: Str,
   street: Str,
