@@ -10,6 +10,7 @@ import ./cut_off { CutOff }
 import ./disruptions { Outage }
 import ./diversion { StopWorth }
 import ./fleet { VehicleOut, VehicleType }
+import ./names { Name }
 import ./network { Connection }
 import ./route_reports { RouteReport }
 import ./wires { Wires }
@@ -29,6 +30,7 @@ data Report is Json { routes: List<RouteReport>, cut_off: List<CutOff> }
 data Records {
   spans: List<network.Span>,
   connections: List<Connection>,
+  depot_junctions: List<Name>,
   routes: List<Route>,
   vehicle_types: List<VehicleType>,
   vehicles_out: List<VehicleOut>,
@@ -39,6 +41,7 @@ fn Records.load(edit tx: Tx) -> Records {
   Records {
     spans: network.spans(edit tx),
     connections: network.connections(edit tx),
+    depot_junctions: fleet.depot_junctions(edit tx),
     routes: bus_routes.routes(edit tx),
     vehicle_types: fleet.vehicle_types(edit tx),
     vehicles_out: fleet.vehicles_out(edit tx),
@@ -49,7 +52,7 @@ fn Records.load(edit tx: Tx) -> Records {
 // Whether this is a true report on these records, with this outage in force.
 spec fn Records.is_answer(self, outage: Outage, sent: Report) -> Bool {
   any today: Wires {
-    today.are_of(@spans, @connections, outage)
+    today.are_of(@spans, @connections, @depot_junctions, outage)
       and route_reports.cover(today, @routes, @vehicle_types, sent.routes)
       and cut_off.are_listed(today, @vehicles_out, sent.cut_off)
   }
@@ -62,7 +65,7 @@ spec fn Records.is_preview(self, planned: Outage, sent: Report) -> Bool {
 fn Records.report(self, stop_worth: StopWorth) -> Report {
   claim @is_answer(@outage, result)
 
-  today = Wires.of(@spans, @connections, @outage)
+  today = Wires.of(@spans, @connections, @depot_junctions, @outage)
   Report {
     routes: route_reports.reports(today, @routes, @vehicle_types, stop_worth),
     cut_off: cut_off.vehicles(today, @vehicles_out),

@@ -3,7 +3,6 @@ import keys
 import random { Rng }
 import tasks
 import server/scenarios { Reply, TestClient }
-import ./names { Name }
 import ./scenes { add_account, add_fleet, add_span, add_town, position, save, with_server }
 
 with scenarios
@@ -437,7 +436,15 @@ fn random_town(edit rng: Rng, outages: [Outage]) -> Records {
   }
 
   routes = List.filled_by(3, number => Route { name: "R{number}", path: random_path(edit rng) })
-  Records { spans, connections, routes, vehicle_types, vehicles_out, outage }
+  Records {
+    spans,
+    connections,
+    depot_junctions: gates,
+    routes,
+    vehicle_types,
+    vehicles_out,
+    outage,
+  }
 }
 
 fn random_path(edit rng: Rng) -> List<bus_routes.Stretch> {
@@ -476,12 +483,11 @@ fn save_town(eva: TestClient, town: Records) {
     save(eva, "/vehicle-types/{each_type.name}", body)
   }
 
+  for number, junction in town.depot_junctions {
+    save(eva, "/depots/D{number}", json.object().text("junction", junction).finish())
+  }
+
   for number, vehicle in town.vehicles_out {
-    save(
-      eva,
-      "/depots/{vehicle.depot}",
-      json.object().text("junction", vehicle.depot_junction).finish(),
-    )
     body = json.object().text("vehicle_type", "T{number % 3}").text("depot", vehicle.depot).finish()
     save(eva, "/vehicles/{vehicle.name}", body)
     save(eva, "/positions/{vehicle.name}", json.encode(vehicle.position))

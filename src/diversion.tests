@@ -130,6 +130,7 @@ test "a trip is one that the model allows, and as good as the model's best if it
       }
     }
 
+    expect model.battery_once_safe(spans, trip[trip.size - 1].leg) is not none
     expect next == route.size and best is not none
     expect trip[trip.size - 1].leg.poles == :up or not spans[route[next - 1].span].is_live
     expect found.is_best or patience < 10_000

@@ -21,6 +21,7 @@ pub data Span {
   is_closed: Bool = false,
   is_live: Bool,                  // It has a wire, and the wire has power.
   can_raise_poles: Bool = false,  // Its start is marked as a place to put the poles back up.
+  ends_at_depot: Bool = false,    // Its end is the junction of some depot.
   turns: List<Turn> = [],
 }
 

@@ -53,6 +53,8 @@ fn delete_vehicle_type(_: Engineer, edit tx: Tx, name: Name) {
 data Depot is Json, Row { name: Name, junction: Name }
 data DepotFields is Json { junction: Name }
 
+pub fn depot_junctions(edit tx: Tx) -> List<Name> { tx.all<Name>("select junction from depot") }
+
 fn list_depots(_: Dispatcher) -> List<Depot> { db.all<Depot>("select * from depot order by name") }
 
 fn put_depot(_: Engineer, edit tx: Tx, name: Name, fields: DepotFields) {

@@ -18,6 +18,7 @@ pub fn random_spans(edit rng: Rng) -> List<Span> {
       is_closed: rng.chance(0.12),
       is_live: rng.chance(0.75),
       can_raise_poles: rng.chance(0.4),
+      ends_at_depot: rng.chance(0.1),
       turns,
     }
   })
@@ -51,6 +52,15 @@ pub fn legs_from(spans: [Span], first: Leg) -> List<Leg> {
   }
 
   legs
+}
+
+pub fn is_safe(spans: [Span], leg: Leg) -> Bool {
+  leg.poles == :up or spans[leg.span].ends_at_depot
+}
+
+// The most battery that a bus can have left once it's safe, or none if it's stranded.
+pub fn battery_once_safe(spans: [Span], last: Leg) -> Int? {
+  legs_from(spans, last).filter(leg => is_safe(spans, leg)).map(leg => Int(leg.battery_m)).max()
 }
 
 // A route that follows the turns, and may use a span more than once.
@@ -106,7 +116,8 @@ pub fn best_score(spans: [Span], route: [Stretch], range_m: Int, stop_worth: Int
   scores = costs.filter_map((state, cost) => {
     is_at_end = state.is_on_route and state.served == route.size - 1
     is_ready = state.leg.poles == :up or not spans[state.leg.span].is_live
-    if is_at_end and is_ready { some((cost, Int(state.leg.battery_m))) } else { none }
+    if not is_at_end or not is_ready or battery_once_safe(spans, state.leg) is none { return none }
+    some((cost, Int(state.leg.battery_m)))
   })
 
   scores.min_by(((cost, battery_m)) => (cost, -battery_m))

@@ -14,6 +14,7 @@ pub spec fn is_trip(spans: [Span], route: [Stretch], range_m: Int, steps: [Step]
     and runs_the_route(route, steps)
     and serves_in_order(steps)
     and ends_ready(spans, steps)
+    and can_get_out(spans, steps[steps.size - 1].leg)
 }
 
 pub spec fn has_no_trip(spans: [Span], route: [Stretch], range_m: Int) -> Bool {
@@ -73,7 +74,18 @@ pub spec fn ends_ready(spans: [Span], steps: [Step]) -> Bool {
     and (steps[steps.size - 1].leg.poles == :up or not is_live(spans, steps[steps.size - 1].leg))
 }
 
+// A bus that has driven this leg is safe, or can drive on until it is.
+pub spec fn can_get_out(spans: [Span], leg: Leg) -> Bool {
+  any drive: Drive { drive.gets_out(spans, leg) }
+}
+
 // ## Their terms
+
+// The bus is back on a live wire, or at a depot.
+pub spec fn is_safe(spans: [Span], leg: Leg) -> Bool {
+  leg.span < spans.size
+    and ((leg.poles == :up and spans[leg.span].is_live) or spans[leg.span].ends_at_depot)
+}
 
 spec fn is_open(spans: [Span], leg: Leg) -> Bool {
   leg.span < spans.size and not spans[leg.span].is_closed
@@ -155,4 +167,8 @@ pub spec data Drive { legs: List<Leg> }
 
 pub spec fn Drive.keeps_the_rules(self, spans: [Span]) -> Bool {
   @legs.size > 0 and every at in 1..@legs.size { follows(spans, @legs[at - 1], @legs[at]) }
+}
+
+pub spec fn Drive.gets_out(self, spans: [Span], first: Leg) -> Bool {
+  @keeps_the_rules(spans) and @legs[0] == first and is_safe(spans, @legs[@legs.size - 1])
 }

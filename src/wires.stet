@@ -23,11 +23,14 @@ pub spec fn Wires.are_of(
   self,
   records: [network.Span],
   connections: [Connection],
+  depot_junctions: [Name],
   outage: Outage,
 ) -> Bool {
   @records == records
     and @spans.size == records.size
-    and (every index, span in @spans { is_as_recorded(span, records[index], outage) })
+    and (every index, span in @spans {
+      is_as_recorded(span, records[index], depot_junctions, outage)
+    })
     and (every index, span in @spans {
       every turn in span.turns {
         any connection in connections { is_turn_for(connection, index, turn, records) }
@@ -40,8 +43,13 @@ pub spec fn Wires.are_of(
     })
 }
 
-pub fn Wires.of(records: [network.Span], connections: [Connection], outage: Outage) -> Wires {
-  claim result.are_of(records, connections, outage)
+pub fn Wires.of(
+  records: [network.Span],
+  connections: [Connection],
+  depot_junctions: [Name],
+  outage: Outage,
+) -> Wires {
+  claim result.are_of(records, connections, depot_junctions, outage)
 
   var indexes = Map<Name, Size>(), turns = List.filled(records.size, List<Turn>())
   for index, record in records {
@@ -70,11 +78,12 @@ pub fn Wires.of(records: [network.Span], connections: [Connection], outage: Outa
   closed_streets = Set.of(outage.closed_streets)
   closed_spans = Set.of(outage.closed_spans)
   dead_sections = Set.of(outage.dead_sections)
+  gates = Set.of(depot_junctions)
   var spans = List<driving.Span>()
   for index, record in records {
     invariant spans.size == index
     invariant every at, span in spans {
-      is_as_recorded(span, records[at], outage) and span.turns == turns[at]
+      is_as_recorded(span, records[at], depot_junctions, outage) and span.turns == turns[at]
     }
 
     fields = record.fields.value
@@ -83,6 +92,7 @@ pub fn Wires.of(records: [network.Span], connections: [Connection], outage: Outa
       is_closed: closed_streets.has(fields.street) or closed_spans.has(record.name),
       is_live: fields.section is some(section) and not dead_sections.has(section),
       can_raise_poles: fields.can_raise_poles,
+      ends_at_depot: gates.has(fields.to_junction),
       turns: turns[index],
     })
   }
@@ -90,10 +100,16 @@ pub fn Wires.of(records: [network.Span], connections: [Connection], outage: Outa
   Wires { spans, records, indexes }
 }
 
-spec fn is_as_recorded(span: driving.Span, record: network.Span, outage: Outage) -> Bool {
+spec fn is_as_recorded(
+  span: driving.Span,
+  record: network.Span,
+  depot_junctions: [Name],
+  outage: Outage,
+) -> Bool {
   fields = record.fields.value
   span.length_m == fields.length_m
     and span.can_raise_poles == fields.can_raise_poles
+    and span.ends_at_depot == depot_junctions.has(fields.to_junction)
     and span.is_closed
       == (outage.closed_streets.has(fields.street) or outage.closed_spans.has(record.name))
     and span.is_live == (fields.section is some(section) and not outage.dead_sections.has(section))
