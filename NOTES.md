@@ -12,12 +12,6 @@
   route without advice. The alternative is to turn back early, at places recorded for that.
 - **May a trip end with the poles down?** Not under a live wire, since the next trip would start on
   a spent battery. So there's no way if no marked place can be reached before the terminus.
-- **Should a bus be able to get back from a terminus that has no live wire?** Each route is judged
-  alone, from a full battery, and may begin with its poles up. So if a shutdown leaves 400 m dead on
-  each side of a terminus, a bus with 500 m of range is told to keep its route both out and back,
-  though it can't do both. Nor is it told where to raise its poles, if the way back begins under a
-  live wire. **Record each route out and back as one,** and both are checked. The alternative is to
-  record which route follows which, or to ask that every trip ends within reach of a marked place.
 - **How large can the network be, and how many ask at once?** The engineers' records aren't limited
   in number, and each report is worked out afresh. README.md says where that stops working. The
   alternatives are a quota on those records, and one answer shared by everyone who asks at once.
@@ -35,6 +29,8 @@
 9. No amount of disruptions that a dispatcher can save leaves the desk unable to read them.
 10. When the desk says that an account was removed or its token replaced, its old token no longer
     works.
+11. No proposed trip leaves a bus with too little battery to get back on a live wire or to a depot.
+12. A way out keeps every rule that a trip keeps on closures, turns, poles and range.
 
 ## Other rules that a user would notice
 - A bus drives each span with its poles up all the way or down all the way. To lower them for less,
@@ -48,7 +44,10 @@
 - Stops are served in the route's order. One that a detour passes out of order counts as missed.
 - Missed stops are listed in the route's order. A stop that a route serves more than once is listed
   for each call that's missed, even if another is made.
-- Of two trips that are equally good, the one that leaves more battery is chosen.
+- The best trip is chosen among those that have a way out, so a longer detour that saves battery may
+  win. Of two that are equally good, the one that leaves more battery is chosen.
+- Any depot will do for a way out, even one with no vehicles. A vehicle is still cut off unless it
+  can get to its own.
 - A vehicle has to be able to drive the whole of the span that it's on, and can't raise its poles on
   that span. So one on a closed span is cut off.
 - A vehicle is listed as cut off even if no disruption is to blame. One with no position is taken to

@@ -206,6 +206,7 @@ test "an old report doesn't lend a battery to a bus whose type now has none" {
 
 test "a preview adds to the disruptions in force, and saves nothing" {
   with_town(eva => {
+    save(eva, "/depots/Slatina", `{"junction":"d"}`)  // Without it, cd would have no way out.
     save(eva, "/disruptions/market", `{"closed_streets":["Pekarska"]}`)
     save(eva, "/positions/3001", position("ab", "up", 0))
     planned = `{"closed_streets":["Husova"],"closed_spans":["dy"],"dead_sections":["East"]}`

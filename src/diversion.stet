@@ -6,6 +6,7 @@
 import ./driving { Leg, Poles, Range, Span }
 import ./reach { Arrival, Reach }
 import ./safety
+import ./way_out { WaysOut }
 
 // A span of a route, and the stops that the route serves along it.
 pub data Stretch { span: Size, stops: List<Text> = [] }
@@ -23,6 +24,7 @@ pub type Course {
   stretches_on: Map<Size, List<Size>>,  // A route may use a span more than once.
   next_trouble: List<Size>,  // For each stretch, the first after it that raised poles can't get to.
   to_end: Reach,
+  reserve_m: Range?,  // What a trip has to leave for the way out. It's none if no battery would do.
 }
   claim every span, stretches in @stretches_on {
     every at in stretches { at < @route.size and @route[at].span == span }
@@ -33,15 +35,17 @@ pub type Course {
 pub spec fn Course.is_on(self, spans: [Span]) -> Bool {
   @route.last() is some(last)
     and last.span < spans.size
-    and @to_end.is_of(spans, terminus(spans, last.span))
+    and @to_end.is_of(spans, [terminus(spans, last.span)])
+    and way_out.is_reserve(spans, terminus(spans, last.span), @reserve_m)
 }
 
-spec fn terminus(spans: [Span], span: Size) -> List<Arrival> {
-  [Arrival { span, poles: if span < spans.size and spans[span].is_live { :up } else { :down } }]
+spec fn terminus(spans: [Span], span: Size) -> Arrival {
+  Arrival { span, poles: if span < spans.size and spans[span].is_live { :up } else { :down } }
 }
 
-pub fn Course.of(spans: [Span], route: [Stretch]) -> Course {
+pub fn Course.of(spans: [Span], ways_out: WaysOut, route: [Stretch]) -> Course {
   require not route.is_empty()
+  proved require ways_out.are_on(spans)
   claim result.route == route and result.is_on(spans)
 
   var stops_before: List<Int> = [0], stretches_on = Map<Size, List<Size>>()
@@ -61,7 +65,14 @@ pub fn Course.of(spans: [Span], route: [Stretch]) -> Course {
 
   last = route[route.size - 1].span
   goal = Arrival { span: last, poles: poles_at_terminus(spans[last]) }
-  Course { route, stops_before, stretches_on, next_trouble, to_end: Reach.of(spans, [goal]) }
+  Course {
+    route,
+    stops_before,
+    stretches_on,
+    next_trouble,
+    to_end: Reach.of(spans, [goal]),
+    reserve_m: ways_out.reserve_at(goal),
+  }
 }
 
 // A trip ends on the wire if there's a live one, so that the next trip can begin on it.
@@ -121,7 +132,8 @@ type WayKey = (Size, Poles, Size, Bool)
 
 // Sharing a battery among many detours is a knapsack problem, so a search that has grown too large
 // follows fewer ways. That may miss the best trip, but it still finds one. Every way that's kept
-// has the battery to reach the route's end, and any span can still be part of a detour.
+// has the battery to reach the route's end and get out again, and any span can still be part of a
+// detour.
 //
 // - A thorough search follows each way that's the cheapest with its key and its battery.
 // - A hurried one follows just the cheapest with each key. Its detours could still cover the whole
@@ -190,7 +202,8 @@ pub fn Course.find_trip(
   claim if result is some(found) { safety.is_trip(spans, @route, range_m, found.steps) }
   claim if result is none { safety.has_no_trip(spans, @route, range_m) }
 
-  if not @has_trip(spans, range_m) { return none }
+  reserve_m = try @reserve_m
+  if not @has_trip(spans, range_m, reserve_m) { return none }
   var ways = @first_ways(spans, range_m)
   var queue = Queue { detour_legs_left: List.filled(@route.size, patience / 2 / @route.size) }
   for index, way in ways { queue.push(way, index) }
@@ -202,7 +215,8 @@ pub fn Course.find_trip(
     index = queue.pop(ways) else panic("a bus that can reach the route's end has a trip")
     way = ways[index]
     last = way.step.leg
-    if way.step.stretch == @route.size - 1 and last.poles == poles_at_terminus(spans[last.span]) {
+    is_ready = last.poles == poles_at_terminus(spans[last.span]) and last.battery_m >= reserve_m
+    if way.step.stretch == @route.size - 1 and is_ready {
       trail = trail_to(ways, index).map(at => ways[at])
       steps = trail.map(part => part.step)
       proof forward_is_in_order(trail, steps)
@@ -213,7 +227,7 @@ pub fn Course.find_trip(
     for turn in spans[last.span].turns {
       for poles in Poles.all {
         leg = driving.next_leg(spans, last, turn, poles) else continue
-        if not @to_end.is_within(leg) { continue }
+        if not @to_end.is_within(leg, reserve_m) { continue }
         for longer in @ways_on(way, index, leg, spans[leg.span].length_m, stop_worth, queue.pace) {
           if queue.has_better(longer) { continue }
           queue.push(longer, ways.size)
@@ -225,50 +239,67 @@ pub fn Course.find_trip(
 }
 
 // A circular route starts at its own goal, so this asks about a trip's second leg.
-fn Course.has_trip(self, spans: [Span], range_m: Range) -> Bool {
-  proved require @is_on(spans)
+fn Course.has_trip(self, spans: [Span], range_m: Range, reserve_m: Range) -> Bool {
+  proved require @is_on(spans) and @reserve_m == reserve_m
   claim result or safety.has_no_trip(spans, @route, range_m)
 
   starts = driving.first_legs(spans, @route[0].span, :up, range_m)
   prove every steps: List<Step> {
     if safety.is_trip(spans, @route, range_m, steps) {
       starts.has(steps[0].leg)
-        and (@route.size == 1
-          or can_go_on(spans, terminus(spans, @route[@route.size - 1].span), steps[0].leg))
+        and if @route.size == 1 {
+          steps[0].leg.battery_m >= reserve_m
+        } else {
+          can_go_on(spans, terminus(spans, @route[@route.size - 1].span), steps[0].leg, reserve_m)
+        }
     }
   } by {
-    trip_reaches_terminus(spans, @route, range_m, steps)
+    trip_reaches_terminus(spans, @route, range_m, steps, reserve_m)
   }
 
-  starts.any(first => @route.size == 1 or @goes_on_from(spans, first))
+  if @route.size == 1 { return starts.any(only => only.battery_m >= reserve_m) }
+  starts.any(first => @goes_on_from(spans, first, reserve_m))
 }
 
-fn Course.goes_on_from(self, spans: [Span], first: Leg) -> Bool {
+fn Course.goes_on_from(self, spans: [Span], first: Leg, reserve_m: Range) -> Bool {
   proved require @is_on(spans)
-  claim if can_go_on(spans, terminus(spans, @route[@route.size - 1].span), first) { result }
+  claim if can_go_on(spans, terminus(spans, @route[@route.size - 1].span), first, reserve_m) {
+    result
+  }
 
   spans[first.span].turns.any(turn => Poles.all.any(poles => {
-    driving.next_leg(spans, first, turn, poles) is some(second) and @to_end.is_within(second)
+    driving.next_leg(spans, first, turn, poles) is some(second)
+      and @to_end.is_within(second, reserve_m)
   }))
 }
 
-spec fn can_go_on(spans: [Span], goals: [Arrival], first: Leg) -> Bool {
+spec fn can_go_on(spans: [Span], goal: Arrival, first: Leg, reserve_m: Int) -> Bool {
   any second: Leg {
-    safety.follows(spans, first, second) and reach.can_reach(spans, goals, second)
+    safety.follows(spans, first, second) and reach.can_reach(spans, [goal], second, reserve_m)
   }
 }
 
-proof fn trip_reaches_terminus(spans: [Span], route: [Stretch], range_m: Int, steps: [Step]) {
+proof fn trip_reaches_terminus(
+  spans: [Span],
+  route: [Stretch],
+  range_m: Int,
+  steps: [Step],
+  reserve_m: Range,
+) {
   require safety.is_trip(spans, route, range_m, steps)
+  require way_out.is_reserve(spans, terminus(spans, route[route.size - 1].span), reserve_m)
   claim steps[0].leg.span == route[0].span and safety.is_sound(spans, range_m, steps[0].leg)
-  claim route.size == 1
-    or can_go_on(spans, terminus(spans, route[route.size - 1].span), steps[0].leg)
+  claim if route.size == 1 {
+    steps[0].leg.battery_m >= reserve_m
+  } else {
+    can_go_on(spans, terminus(spans, route[route.size - 1].span), steps[0].leg, reserve_m)
+  }
 
   safety.trip_is_a_chain(spans, route, range_m, steps)
   if route.size > 1 {
-    goals = terminus(spans, route[route.size - 1].span)
+    goal = terminus(spans, route[route.size - 1].span)
     drive = safety.Drive { legs: steps[1..].map(step => step.leg) }
-    reach.drive_shows_reach(spans, goals, drive)
+    reach.drive_shows_reach(spans, [goal], drive, reserve_m)
   }
 }
 

@@ -14,6 +14,10 @@ fn street(length_m: Int, onward: [Int]) -> Span {
 fn closed(onward: [Int]) -> Span { Span { ..wire(100, onward), is_closed: true } }
 fn marked(onward: [Int]) -> Span { Span { ..wire(100, onward), can_raise_poles: true } }
 
+fn course_of(spans: [Span], route: [Stretch]) -> Course {
+  Course.of(spans, WaysOut.of(spans), route)
+}
+
 // The spans of the best trip along a route that has one stop on each span.
 fn driven(
   spans: [Span],
@@ -21,7 +25,7 @@ fn driven(
   range_m: Range,
   stop_worth: StopWorth = 1_000,
 ) -> List<Int>? {
-  course = Course.of(spans, route.map(span => Stretch { span, stops: ["stop {span}"] }))
+  course = course_of(spans, route.map(span => Stretch { span, stops: ["stop {span}"] }))
   (try course.find_trip(spans, range_m, stop_worth, patience: 10_000)).steps.map(
     step => Int(step.leg.span)
   )
@@ -60,7 +64,7 @@ test "a search that runs out of patience still saves the battery that it needs" 
     street(300, [2]),
     street(300, [4]),
   ]
-  course = Course.of(spans, [0, 1, 2, 3, 4].map(span => Stretch { span }))
+  course = course_of(spans, [0, 1, 2, 3, 4].map(span => Stretch { span }))
   found = course.find_trip(spans, 599, 1_000, patience: 0) else panic("there's a way")
   expect found.steps.map(step => step.leg.span) == [0, 5, 2, 7, 4] and not found.is_best
 }
@@ -107,7 +111,7 @@ test "a trip is one that the model allows, and as good as the model's best if it
     route = model.random_route(edit rng, spans)
     (range_m, stop_worth) = (rng.below(12), rng.between(1, 6))
     best = model.best_score(spans, route, range_m, stop_worth)
-    found = Course.of(spans, route).find_trip(spans, range_m, stop_worth, patience) else {
+    found = course_of(spans, route).find_trip(spans, range_m, stop_worth, patience) else {
       expect best is none
       refusals += 1
       continue
@@ -167,7 +171,7 @@ test "a search keeps to the memory that its patience allows, whatever the city, 
   var rng = random.new(4), hurried = 0
   for _ in 0..100 {
     spans = random_city(edit rng)
-    course = Course.of(spans, random_long_route(edit rng, spans))
+    course = course_of(spans, random_long_route(edit rng, spans))
     (range_m, stop_worth) = (rng.below(200_000), rng.between(1, 10_000))
     is_best = tasks.isolated(limits: tasks.Limits { memory: 16 << 20 }, () => {
       course.find_trip(spans, range_m, stop_worth, patience: 2_000)?.is_best

@@ -5,7 +5,7 @@
 // goes round a wired loop for ever, so they can't show that a bus gets there.
 part proofs/reach
 
-import ./driving { Leg, Poles, Span, Turn }
+import ./driving { Leg, Poles, Range, Span, Turn }
 import ./safety { Drive }
 
 // The end of a span, and how a bus's poles are as it gets there.
@@ -13,15 +13,18 @@ pub data Arrival { span: Size, poles: Poles }
 
 fn Arrival.node(self) -> Int { 2 * @span + Int(@poles) }
 
-// A bus that has just driven this leg can go on to one of the goals by the rules, or is at one.
-pub spec fn can_reach(spans: [Span], goals: [Arrival], leg: Leg) -> Bool {
+// A bus that has just driven this leg can go on to one of the goals by the rules, or is at one,
+// with this much battery to spare.
+pub spec fn can_reach(spans: [Span], goals: [Arrival], leg: Leg, spare_m: Int) -> Bool {
   any drive: Drive {
-    drive.keeps_the_rules(spans) and drive.legs[0] == leg and ends_at(drive, goals)
+    drive.keeps_the_rules(spans) and drive.legs[0] == leg and ends_at(drive, goals, spare_m)
   }
 }
 
-pub spec fn ends_at(drive: Drive, goals: [Arrival]) -> Bool {
-  drive.legs.last() is some(last) and goals.has(Arrival { span: last.span, poles: last.poles })
+pub spec fn ends_at(drive: Drive, goals: [Arrival], spare_m: Int) -> Bool {
+  drive.legs.last() is some(last)
+    and goals.has(Arrival { span: last.span, poles: last.poles })
+    and last.battery_m >= spare_m
 }
 
 // For each arrival, the least battery that gets a bus from there to a goal.
@@ -29,7 +32,9 @@ pub type Reach { least_battery: List<Int?> }
 
 pub spec fn Reach.is_of(self, spans: [Span], goals: [Arrival]) -> Bool {
   every leg: Leg {
-    suffices(@least_battery, leg) == can_reach(spans, goals, leg)
+    every spare_m: Range {
+      suffices(@least_battery, leg, spare_m) == can_reach(spans, goals, leg, spare_m)
+    }
   }
 }
 
@@ -61,11 +66,17 @@ pub fn Reach.of(spans: [Span], goals: [Arrival]) -> Reach {
   Reach { least_battery: search.least }
 }
 
-pub fn Reach.is_within(self, leg: Leg) -> Bool {
-  claim result == suffices(@least_battery, leg)
+pub fn Reach.battery_needed(self, arrival: Arrival) -> Int? {
+  claim result == need(@least_battery, arrival)
+
+  @least_battery[arrival.node()]
+}
+
+pub fn Reach.is_within(self, leg: Leg, spare_m: Range = 0) -> Bool {
+  claim result == suffices(@least_battery, leg, spare_m)
 
   arrival = Arrival { span: leg.span, poles: leg.poles }
-  @least_battery[arrival.node()] is some(needed) and needed <= leg.battery_m
+  @battery_needed(arrival) is some(needed) and needed <= leg.battery_m - spare_m
 }
 
 // A turn, as it's seen from the span that it leads to.

@@ -26,10 +26,13 @@ test "a goal is within reach just when trying every move gets there" {
     reach = Reach.of(spans, goals)
     for span in 0..spans.size {
       start = Leg { span, poles: Poles.all[rng.below(2)], battery_m: rng.below(8) }
-      gets_there = model.legs_from(spans, start)
-        .any(leg => { goals.has(Arrival { span: leg.span, poles: leg.poles }) })
-      expect reach.is_within(start) == gets_there
-      answers.increment(gets_there)
+      at_goals = model.legs_from(spans, start)
+        .filter(leg => { goals.has(Arrival { span: leg.span, poles: leg.poles }) })
+      for spare_m in 0..8 {
+        expect reach.is_within(start, spare_m) == at_goals.any(leg => leg.battery_m >= spare_m)
+      }
+
+      answers.increment(not at_goals.is_empty())
     }
   }
 

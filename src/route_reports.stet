@@ -6,6 +6,7 @@ import ./driving { Poles }
 import ./fleet { VehicleType }
 import ./names { Name }
 import ./safety
+import ./way_out { WaysOut }
 import ./wires { Wires }
 
 pub data RouteReport is Json {
@@ -49,24 +50,27 @@ pub fn reports(
 
   touched = routes.count(route => route.path.any(stretch => wires.is_disrupted(stretch.span)))
   patience = min(search_patience, report_patience / max(touched * types.size, 1))
-  routes.filter_map(route => report(wires, route, types, stop_worth, patience))
+  ways_out = WaysOut.of(wires.spans)
+  routes.filter_map(route => report(wires, ways_out, route, types, stop_worth, patience))
 }
 
 // Returns none for a route that the outage doesn't touch.
 fn report(
   wires: Wires,
+  ways_out: WaysOut,
   route: Route,
   types: [VehicleType],
   stop_worth: StopWorth,
   patience: Size,
 ) -> RouteReport? {
+  proved require ways_out.are_on(wires.spans)
   claim (result is not none) == is_touched(wires, route)
   claim if result is some(sent) { is_report_on(wires, route, types, sent) }
 
   disrupted_spans = route.path.map(stretch => stretch.span).filter(span => wires.is_disrupted(span))
   if disrupted_spans.is_empty() { return none }
 
-  course = Course.of(wires.spans, path_of(wires, route))
+  course = Course.of(wires.spans, ways_out, path_of(wires, route))
   vehicle_types =
     types.map(vehicle_type => advise(wires, course, vehicle_type, stop_worth, patience))
   RouteReport { route: route.name, disrupted_spans, vehicle_types }

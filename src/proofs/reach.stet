@@ -12,8 +12,8 @@ spec fn needs_at_most(least: [Int?], arrival: Arrival, battery_m: Int) -> Bool {
   need(least, arrival) is some(needed) and needed <= battery_m
 }
 
-spec fn suffices(least: [Int?], leg: Leg) -> Bool {
-  needs_at_most(least, Arrival { span: leg.span, poles: leg.poles }, leg.battery_m)
+spec fn suffices(least: [Int?], leg: Leg, spare_m: Int) -> Bool {
+  needs_at_most(least, Arrival { span: leg.span, poles: leg.poles }, leg.battery_m - spare_m)
 }
 
 // A bus may drive from one arrival to the other, if its battery lasts.
@@ -72,7 +72,7 @@ spec fn has_turns(entrances: [List<Entrance>], from: Int, turns: [Turn]) -> Bool
 spec fn is_enough(spans: [Span], goals: [Arrival], arrival: Arrival, battery_m: Int) -> Bool {
   battery_m >= 0 and every leg: Leg {
     if leg.span == arrival.span and leg.poles == arrival.poles and leg.battery_m >= battery_m {
-      can_reach(spans, goals, leg)
+      can_reach(spans, goals, leg, leg.battery_m - battery_m)
     }
   }
 }
@@ -83,9 +83,9 @@ spec fn is_sound(spans: [Span], goals: [Arrival], least: [Int?]) -> Bool {
   }
 }
 
-pub proof fn drive_shows_reach(spans: [Span], goals: [Arrival], drive: Drive) {
-  require drive.keeps_the_rules(spans) and ends_at(drive, goals)
-  claim can_reach(spans, goals, drive.legs[0])
+pub proof fn drive_shows_reach(spans: [Span], goals: [Arrival], drive: Drive, spare_m: Int) {
+  require drive.keeps_the_rules(spans) and ends_at(drive, goals, spare_m)
+  claim can_reach(spans, goals, drive.legs[0], spare_m)
 }
 
 proof fn goal_is_reached(spans: [Span], goals: [Arrival], goal: Arrival) {
@@ -93,22 +93,24 @@ proof fn goal_is_reached(spans: [Span], goals: [Arrival], goal: Arrival) {
   claim is_enough(spans, goals, goal, 0)
 
   prove every leg: Leg {
-    if leg.span == goal.span and leg.poles == goal.poles { can_reach(spans, goals, leg) }
+    if leg.span == goal.span and leg.poles == goal.poles {
+      can_reach(spans, goals, leg, leg.battery_m)
+    }
   } by {
-    drive_shows_reach(spans, goals, Drive { legs: [leg] })
+    drive_shows_reach(spans, goals, Drive { legs: [leg] }, leg.battery_m)
   }
 }
 
-proof fn reach_goes_back(spans: [Span], goals: [Arrival], leg: Leg, next: Leg) {
-  require safety.follows(spans, leg, next) and can_reach(spans, goals, next)
-  claim can_reach(spans, goals, leg)
+proof fn reach_goes_back(spans: [Span], goals: [Arrival], leg: Leg, next: Leg, spare_m: Int) {
+  require safety.follows(spans, leg, next) and can_reach(spans, goals, next, spare_m)
+  claim can_reach(spans, goals, leg, spare_m)
 
   prove every drive: Drive {
-    if drive.keeps_the_rules(spans) and drive.legs[0] == next and ends_at(drive, goals) {
-      can_reach(spans, goals, leg)
+    if drive.keeps_the_rules(spans) and drive.legs[0] == next and ends_at(drive, goals, spare_m) {
+      can_reach(spans, goals, leg, spare_m)
     }
   } by {
-    drive_shows_reach(spans, goals, Drive { legs: [leg] + drive.legs })
+    drive_shows_reach(spans, goals, Drive { legs: [leg] + drive.legs }, spare_m)
   }
 }
 
@@ -126,7 +128,7 @@ proof fn one_leg_earlier(
     if leg.span == earlier.span
         and leg.poles == earlier.poles
         and leg.battery_m >= needed + used(spans, later) {
-      can_reach(spans, goals, leg)
+      can_reach(spans, goals, leg, leg.battery_m - needed - used(spans, later))
     }
   } by {
     next = Leg {
@@ -135,7 +137,7 @@ proof fn one_leg_earlier(
       battery_m: leg.battery_m - used(spans, later),
     }
 
-    reach_goes_back(spans, goals, leg, next)
+    reach_goes_back(spans, goals, leg, next, next.battery_m - needed)
   }
 }
 
@@ -197,19 +199,25 @@ spec fn is_finished(spans: [Span], least: [Int?]) -> Bool {
 
 proof fn drive_is_found(spans: [Span], goals: [Arrival], least: [Int?], drive: Drive, at: Int) {
   require has_goals(least, goals) and is_finished(spans, least)
-  require drive.keeps_the_rules(spans) and ends_at(drive, goals) and 0 <= at < drive.legs.size
+  require drive.keeps_the_rules(spans) and ends_at(drive, goals, 0) and 0 <= at < drive.legs.size
   decreases drive.legs.size - at
-  claim suffices(least, drive.legs[at])
+  claim suffices(least, drive.legs[at], drive.legs[drive.legs.size - 1].battery_m)
 
   if at + 1 < drive.legs.size { drive_is_found(spans, goals, least, drive, at + 1) }
 }
 
 proof fn finished_search_is_exact(spans: [Span], goals: [Arrival], least: [Int?]) {
   require is_sound(spans, goals, least) and has_goals(least, goals) and is_finished(spans, least)
-  claim every leg: Leg { suffices(least, leg) == can_reach(spans, goals, leg) }
+  claim every leg: Leg {
+    every spare_m: Range {
+      suffices(least, leg, spare_m) == can_reach(spans, goals, leg, spare_m)
+    }
+  }
 
   prove every drive: Drive {
-    if drive.keeps_the_rules(spans) and ends_at(drive, goals) { suffices(least, drive.legs[0]) }
+    if drive.keeps_the_rules(spans) and ends_at(drive, goals, 0) {
+      suffices(least, drive.legs[0], drive.legs[drive.legs.size - 1].battery_m)
+    }
   } by {
     drive_is_found(spans, goals, least, drive, 0)
   }

@@ -1,0 +1,60 @@
+// How a bus that ends its trip with its poles down gets back on a live wire, or to any depot.
+import ./driving { Leg, Poles, Range, Span }
+import ./reach { Arrival, Reach }
+import ./safety
+
+// One search serves all of a report's routes and vehicle types.
+pub type WaysOut { to_safety: Reach }
+
+// They were worked out for these spans.
+pub spec fn WaysOut.are_on(self, spans: [Span]) -> Bool {
+  any goals: List<Arrival> {
+    are_safe_arrivals(spans, goals) and @to_safety.is_of(spans, goals)
+  }
+}
+
+spec fn are_safe_arrivals(spans: [Span], arrivals: [Arrival]) -> Bool {
+  every leg: Leg {
+    arrivals.has(Arrival { span: leg.span, poles: leg.poles }) == safety.is_safe(spans, leg)
+  }
+}
+
+pub fn WaysOut.of(spans: [Span]) -> WaysOut {
+  claim result.are_on(spans)
+
+  WaysOut { to_safety: Reach.of(spans, safe_arrivals(spans)) }
+}
+
+fn safe_arrivals(spans: [Span]) -> List<Arrival> {
+  claim are_safe_arrivals(spans, result)
+
+  var arrivals = List<Arrival>()
+  for index, span in spans {
+    for poles in Poles.all {
+      if is_safe(span, poles) { arrivals.push(Arrival { span: index, poles }) }
+    }
+  }
+
+  arrivals
+}
+
+fn is_safe(span: Span, poles: Poles) -> Bool {
+  (poles == :up and span.is_live) or span.ends_at_depot
+}
+
+// A bus that arrives like this can get out just if it has the reserve. If that's none, no bus can.
+pub spec fn is_reserve(spans: [Span], arrival: Arrival, reserve_m: Range?) -> Bool {
+  every leg: Leg {
+    if leg.span == arrival.span and leg.poles == arrival.poles {
+      safety.can_get_out(spans, leg) == (reserve_m is some(needed) and needed <= leg.battery_m)
+    }
+  }
+}
+
+pub fn WaysOut.reserve_at(self, arrival: Arrival) -> Range? {
+  claim every spans: List<Span> {
+    if @are_on(spans) { is_reserve(spans, arrival, result) }
+  }
+
+  Range.of(try @to_safety.battery_needed(arrival))
+}
