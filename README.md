@@ -38,7 +38,8 @@ It listens on 127.0.0.1:8080, unless `HOST` or `PORT` say otherwise. This record
      "missed_stops": ["Divadlo"], "added_m": 50, "is_best": true, "legs": [
        {"span": "ab", "street": "Nadrazni", "is_detour": false, "poles": "up", "battery_left_m": 1000},
        {"span": "lane", "street": "Pekarska", "is_detour": true, "poles": "down", "battery_left_m": 550},
-       {"span": "cd", "street": "Lidicka", "is_detour": false, "poles": "up", "battery_left_m": 550}]}}]}],
+       {"span": "cd", "street": "Lidicka", "is_detour": false, "poles": "up", "battery_left_m": 550}],
+     "way_out": []}}]}],
  "cut_off": [{"vehicle": "3001", "depot": "Komin", "span": "ab"}]}
 ```
 
@@ -54,6 +55,10 @@ Every request but `GET /healthz` needs a bearer token. The roles are `dispatcher
 | `POST /accounts/:id/token` | For admins. Gives the account a new token, and ends its last |
 
 An `outcome` is `keeps_route` (on the battery), `diverted` or `no_way`. `added_m` is negative if the trip is shorter than the route. Both reports take `?stop_worth_m=`, which is how many meters of detour one more stop is worth, from 1 to 100,000 (1,000 by default). `is_best` is false if there were too many ways to compare them all, which happens sooner when many routes and types are in one report. The trip is then as safe as any other, but there may be a better one.
+
+A trip that ends with its poles down, on a dead or unwired span, has a `way_out`. That's the drive onward that uses the least battery to get the bus back on a live wire, or to the junction of any depot. Its legs are like the trip's, but count toward nothing else in it. It's empty if the trip ends with its poles up or at a depot. A trip with no way out is never proposed.
+
+Each route begins on a full battery, and the desk doesn't know which route follows which. So the way out needn't be the return route. To have both directions checked on one battery, record out and back as one route.
 
 `PUT` saves or replaces a record, `DELETE` removes it, and anyone who's signed in can list them, as in `GET /spans`.
 

@@ -304,7 +304,8 @@ fn told(eva: TestClient, route: Str, range_m: Int) -> Text {
   sent = report.routes.first_where(entry => entry.route == route) else panic("it's disrupted")
   outcome = sent.vehicle_types[0].outcome.name
   trip = sent.vehicle_types[0].trip else return outcome
-  "{outcome}, {trip.added_m} m: {listed(trip.legs)}"
+  expect trip.way_out.all(leg => leg.is_detour)
+  "{outcome}, {trip.added_m} m: {listed(trip.legs)}; out [{listed(trip.way_out)}]"
 }
 
 fn listed(legs: [route_reports.Leg]) -> Text {
@@ -314,8 +315,14 @@ fn listed(legs: [route_reports.Leg]) -> Text {
 test "a bus is sent to a dead terminus only if its battery lasts for the way out too" {
   with_dead_terminus(eva => {
     for range_m in [0, 500, 799] { expect told(eva, "There", range_m) == "no_way" }
-    expect told(eva, "There", 800) == "keeps_route, 0 m: ab up 800, bc down 400"
-    expect told(eva, "Back", 500) == "keeps_route, 0 m: cb down 100, ba up 100"
+    expect told(eva, "There", 800)
+      == "keeps_route, 0 m: ab up 800, bc down 400; out [cb down 0, ba up 0]"
+    reply = eva.get("/diversions")
+    expect reply.json_at("routes.0.vehicle_types.0.trip.way_out") == "[]"
+    expect reply.json_at("routes.1.vehicle_types.0.trip.way_out.0")
+      == `{"span":"cb","street":"cb","is_detour":true,"poles":"down","battery_left_m":0}`
+
+    expect told(eva, "Back", 500) == "keeps_route, 0 m: cb down 100, ba up 100; out []"
   })
 }
 
@@ -323,7 +330,8 @@ test "a way out goes on under a live wire as far as a marked place" {
   with_dead_terminus(eva => {
     add_span(eva, "ba", "ba", 300, "A", can_raise_poles: false)
     expect told(eva, "There", 1_099) == "no_way"
-    expect told(eva, "There", 1_100) == "keeps_route, 0 m: ab up 1100, bc down 700"
+    expect told(eva, "There", 1_100)
+      == "keeps_route, 0 m: ab up 1100, bc down 700; out [cb down 300, ba down 0, ab up 0]"
   })
 }
 
@@ -334,10 +342,10 @@ test "no battery is enough if the way out is closed, unless it comes to a depot 
 
     save(eva, "/depots/Komin", `{"junction":"b"}`)
     expect told(eva, "There", 799) == "no_way"
-    expect told(eva, "There", 800) == "keeps_route, 0 m: ab up 800, bc down 400"
+    expect told(eva, "There", 800) == "keeps_route, 0 m: ab up 800, bc down 400; out [cb down 0]"
 
     save(eva, "/depots/Komin", `{"junction":"c"}`)
-    expect told(eva, "There", 400) == "keeps_route, 0 m: ab up 400, bc down 0"
+    expect told(eva, "There", 400) == "keeps_route, 0 m: ab up 400, bc down 0; out []"
   })
 }
 
@@ -345,9 +353,9 @@ test "a bus takes a longer detour to save its battery for the way out" {
   with_dead_terminus(eva => {
     add_long_route(eva)
     expect told(eva, "Long", 1_050)
-      == "diverted, 50 m: xy up 1050, ya-lane down 800, ab up 800, bc down 400"
+      == "diverted, 50 m: xy up 1050, ya-lane down 800, ab up 800, bc down 400; out [cb down 0, ba up 0]"
     expect told(eva, "Long", 1_049)
-      == "diverted, 700 m: xy up 1049, ya-ring up 1049, ab up 1049, bc down 649"
+      == "diverted, 700 m: xy up 1049, ya-ring up 1049, ab up 1049, bc down 649; out [cb down 249, ba up 249]"
   })
 }
 
@@ -355,7 +363,8 @@ test "a trip that ends with its poles up may use all of its battery" {
   with_dead_terminus(eva => {
     add_long_route(eva)
     _ = eva.delete("/disruptions/power")
-    expect told(eva, "Long", 250) == "diverted, 50 m: xy up 250, ya-lane down 0, ab up 0, bc up 0"
+    expect told(eva, "Long", 250)
+      == "diverted, 50 m: xy up 250, ya-lane down 0, ab up 0, bc up 0; out []"
   })
 }
 
@@ -366,7 +375,7 @@ test "a terminus that was never wired needs a way out too" {
     for span in ["bc", "cb"] { add_span(eva, span, span, 400, none) }
     expect told(eva, "Long", 799) == "no_way"
     expect told(eva, "Long", 800)
-      == "diverted, 700 m: xy up 800, ya-ring up 800, ab up 800, bc down 400"
+      == "diverted, 700 m: xy up 800, ya-ring up 800, ab up 800, bc down 400; out [cb down 0, ba up 0]"
   })
 }
 

@@ -267,10 +267,7 @@ fn Course.goes_on_from(self, spans: [Span], first: Leg, reserve_m: Range) -> Boo
     result
   }
 
-  spans[first.span].turns.any(turn => Poles.all.any(poles => {
-    driving.next_leg(spans, first, turn, poles) is some(second)
-      and @to_end.is_within(second, reserve_m)
-  }))
+  @to_end.next_leg(spans, first, reserve_m) is not none
 }
 
 spec fn can_go_on(spans: [Span], goal: Arrival, first: Leg, reserve_m: Int) -> Bool {

@@ -79,6 +79,25 @@ pub fn Reach.is_within(self, leg: Leg, spare_m: Range = 0) -> Bool {
   @battery_needed(arrival) is some(needed) and needed <= leg.battery_m - spare_m
 }
 
+// A leg to drive after this one, from which a goal is still within reach.
+pub fn Reach.next_leg(self, spans: [Span], last: Leg, spare_m: Range) -> Leg? {
+  claim match result {
+    some(leg) => safety.follows(spans, last, leg) and suffices(@least_battery, leg, spare_m)
+    none => every leg: Leg {
+      not (safety.follows(spans, last, leg) and suffices(@least_battery, leg, spare_m))
+    }
+  }
+
+  for turn in spans[last.span].turns {
+    for poles in Poles.all {
+      leg = driving.next_leg(spans, last, turn, poles) else continue
+      if @is_within(leg, spare_m) { return leg }
+    }
+  }
+
+  none
+}
+
 // A turn, as it's seen from the span that it leads to.
 data Entrance { from: Size, turn: Turn }
 

@@ -19,8 +19,15 @@ pub data RouteReport is Json {
 pub data Advice is Json { vehicle_type: Name, outcome: Outcome, trip: Trip? }
 pub type Outcome = keeps_route | diverted | no_way
 
-// `added_m` is negative if the trip is shorter than the route.
-pub data Trip is Json { missed_stops: List<Text>, added_m: Int, is_best: Bool, legs: List<Leg> }
+// `added_m` is negative if the trip is shorter than the route. `way_out` goes on from the last of
+// `legs` until the bus is on a live wire or at a depot, and counts toward nothing else.
+pub data Trip is Json {
+  missed_stops: List<Text>,
+  added_m: Int,
+  is_best: Bool,
+  legs: List<Leg>,
+  way_out: List<Leg>,
+}
 
 pub data Leg is Json {
   span: Name,
@@ -72,7 +79,7 @@ fn report(
 
   course = Course.of(wires.spans, ways_out, path_of(wires, route))
   vehicle_types =
-    types.map(vehicle_type => advise(wires, course, vehicle_type, stop_worth, patience))
+    types.map(vehicle_type => advise(wires, ways_out, course, vehicle_type, stop_worth, patience))
   RouteReport { route: route.name, disrupted_spans, vehicle_types }
 }
 
@@ -87,12 +94,13 @@ fn path_of(wires: Wires, route: Route) -> List<Stretch> {
 
 fn advise(
   wires: Wires,
+  ways_out: WaysOut,
   course: Course,
   vehicle_type: VehicleType,
   stop_worth: StopWorth,
   patience: Size,
 ) -> Advice {
-  proved require course.is_on(wires.spans)
+  proved require course.is_on(wires.spans) and ways_out.are_on(wires.spans)
   claim is_advice_for(wires, course.route, vehicle_type, result)
 
   found = course.find_trip(wires.spans, vehicle_type.battery_range_m, stop_worth, patience)
@@ -101,15 +109,16 @@ fn advise(
   keeps_route =
     found.steps.size == course.route.size and found.steps.all(step => step.stretch is not none)
   proof one_step_each(found.steps)
+  onward = ways_out.after(wires.spans, found.steps[found.steps.size - 1].leg)
   Advice {
     vehicle_type: vehicle_type.name,
     outcome: if keeps_route { :keeps_route } else { :diverted },
-    trip: describe(wires, course.route, found),
+    trip: describe(wires, course.route, found, onward),
   }
 }
 
-fn describe(wires: Wires, path: [Stretch], found: Found) -> Trip {
-  claim shows(wires, path, found.steps, result)
+fn describe(wires: Wires, path: [Stretch], found: Found, onward: [driving.Leg]) -> Trip {
+  claim shows(wires, path, found.steps, result) and shows_detour(wires, onward, result.way_out)
   claim result.is_best == found.is_best
 
   // A stop is reported if the trip doesn't serve its stretch, and only then.
@@ -124,15 +133,23 @@ fn describe(wires: Wires, path: [Stretch], found: Found) -> Trip {
   Found { steps, is_best } = found
   driven_m = steps.sum(step => wires.spans[step.leg.span].length_m)
   route_m = path.sum(stretch => wires.spans[stretch.span].length_m)
-  legs = steps.map(step => Leg {
+  Trip {
+    missed_stops: missed_stops(path, steps),
+    added_m: driven_m - route_m,
+    is_best,
+    legs: steps.map(step => describe_step(wires, step)),
+    way_out: onward.map(leg => describe_step(wires, Step { leg, stretch: none })),
+  }
+}
+
+fn describe_step(wires: Wires, step: Step) -> Leg {
+  Leg {
     span: wires.records[step.leg.span].name,
     street: wires.records[step.leg.span].fields.value.street,
     is_detour: step.stretch is none,
     poles: step.leg.poles,
     battery_left_m: step.leg.battery_m,
-  })
-
-  Trip { missed_stops: missed_stops(path, steps), added_m: driven_m - route_m, is_best, legs }
+  }
 }
 
 fn missed_stops(path: [Stretch], steps: [Step]) -> List<Text> {
@@ -198,6 +215,7 @@ spec fn is_advice_for(
     some(trip) => any steps: List<Step> {
       safety.is_trip(wires.spans, path, vehicle_type.battery_range_m, steps)
         and shows(wires, path, steps, trip)
+        and shows_way_out(wires, steps[steps.size - 1].leg, trip.way_out)
         and advice.outcome == if is_the_route(path, steps) { :keeps_route } else { :diverted }
     }
   }
@@ -215,6 +233,17 @@ spec fn shows(wires: Wires, path: [Stretch], steps: [Step], trip: Trip) -> Bool 
     and trip.added_m
       == steps.sum(step => length_of(wires, step.leg.span))
         - path.sum(stretch => length_of(wires, stretch.span))
+}
+
+spec fn shows_way_out(wires: Wires, arrived: driving.Leg, shown: [Leg]) -> Bool {
+  any onward: List<driving.Leg> {
+    safety.is_way_out(wires.spans, arrived, onward) and shows_detour(wires, onward, shown)
+  }
+}
+
+spec fn shows_detour(wires: Wires, driven: [driving.Leg], shown: [Leg]) -> Bool {
+  shown.size == driven.size
+    and every at, leg in driven { shows_step(wires, Step { leg, stretch: none }, shown[at]) }
 }
 
 spec fn shows_step(wires: Wires, step: Step, leg: Leg) -> Bool {

@@ -79,6 +79,19 @@ pub spec fn can_get_out(spans: [Span], leg: Leg) -> Bool {
   any drive: Drive { drive.gets_out(spans, leg) }
 }
 
+// These legs go on from that one, and stop as soon as the bus is safe. No drive that gets it out
+// leaves more battery.
+pub spec fn is_way_out(spans: [Span], arrived: Leg, onward: [Leg]) -> Bool {
+  legs = [arrived] + onward
+  Drive { legs }.gets_out(spans, arrived)
+    and (every at in 0..onward.size { not is_safe(spans, legs[at]) })
+    and every other: Drive {
+      if other.gets_out(spans, arrived) {
+        other.legs[other.legs.size - 1].battery_m <= legs[onward.size].battery_m
+      }
+    }
+}
+
 // ## Their terms
 
 // The bus is back on a live wire, or at a depot.

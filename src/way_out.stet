@@ -58,3 +58,23 @@ pub fn WaysOut.reserve_at(self, arrival: Arrival) -> Range? {
 
   Range.of(try @to_safety.battery_needed(arrival))
 }
+
+// The way out that uses the least battery, for a bus that has just driven this leg.
+pub fn WaysOut.after(self, spans: [Span], arrived: Leg) -> List<Leg> {
+  proved require @are_on(spans) and safety.can_get_out(spans, arrived)
+  claim safety.is_way_out(spans, arrived, result)
+
+  reserve_m = @reserve_at(Arrival { span: arrived.span, poles: arrived.poles })
+    else panic("a bus that can get out has the reserve")
+
+  // Only a best way out leaves all of this, so any leg that keeps it is on one.
+  spare_m = arrived.battery_m - reserve_m
+  var legs = List<Leg>(), last = arrived
+  while not is_safe(spans[last.span], last.poles) {
+    last = @to_safety.next_leg(spans, last, spare_m)
+      else panic("a bus that can get out, and isn't safe yet, has a leg to drive")
+    legs.push(last)
+  }
+
+  legs
+}
