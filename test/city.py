@@ -1,7 +1,8 @@
 #!/usr/bin/env python3
 """Records a grid city in the built server, disrupts it, and drives every proposed trip by the rules.
 
-It also works out for itself which routes are disrupted, and which vehicles are cut off.
+It also works out for itself which routes are disrupted, which vehicles are cut off, and how little
+battery a way out can use.
 The city has SIDE x SIDE junctions. The default gives 2,400 spans.
 """
 import concurrent.futures
@@ -152,9 +153,35 @@ def check_coverage(report, outage):
     assert [entry["vehicle"] for entry in report["cut_off"]] == sorted(stuck)
 
 
+def least_to_get_out(start, outage):
+    """The battery that a bus needs from the end of this span, with its poles down."""
+    waiting, seen = [(0, start)], set()
+    while True:
+        used_m, name = heapq.heappop(waiting)
+        if name in seen:
+            continue
+        seen.add(name)
+        onward = [span for span, _ in turns[name] if not is_closed(span, outage)]
+        can_raise = any(spans[span]["can_raise_poles"] and not is_dead(span, outage) for span in onward)
+        if can_raise or spans[name]["to_junction"] == DEPOT:
+            return used_m
+        for span in onward:
+            heapq.heappush(waiting, (used_m + spans[span]["length_m"], span))
+
+
+def check_way_out(trip, outage):
+    *before, last = legs = trip["legs"][-1:] + trip["way_out"]
+    is_safe = [leg["poles"] == "up" or spans[leg["span"]]["to_junction"] == DEPOT for leg in legs]
+    assert is_safe == [False] * len(before) + [True]
+    assert all(leg["is_detour"] for leg in trip["way_out"])
+    if before:
+        used_m = legs[0]["battery_left_m"] - last["battery_left_m"]
+        assert used_m == least_to_get_out(legs[0]["span"], outage)
+
+
 def check_trip(route, range_m, trip, outage):
     battery_m, last = range_m, None
-    for leg in trip["legs"]:
+    for leg in trip["legs"] + trip["way_out"]:
         span = spans[leg["span"]]
         assert span["street"] not in outage.get("closed_streets", [])
         assert leg["span"] not in outage.get("closed_spans", [])
@@ -168,6 +195,7 @@ def check_trip(route, range_m, trip, outage):
         assert leg["battery_left_m"] == battery_m >= 0
         last = leg
 
+    check_way_out(trip, outage)
     driven = [leg["span"] for leg in trip["legs"]]
     path = [stretch["span"] for stretch in route["path"]]
     assert (driven[0], driven[-1]) == (path[0], path[-1])
@@ -182,16 +210,19 @@ def check_outage(title, outage, stop_worth_m):
     report = call("POST", f"/diversions/preview?stop_worth_m={stop_worth_m}", outage)
     seconds = time.monotonic() - began
     check_coverage(report, outage)
-    diverted = 0
+    diverted = ways_out = 0
     for entry in report["routes"]:
         for advice in entry["vehicle_types"]:
             assert ("trip" in advice) == (advice["outcome"] != "no_way")
             if "trip" in advice:
                 range_m = RANGES[advice["vehicle_type"]]
                 check_trip(routes[entry["route"]], range_m, advice["trip"], outage)
+                ways_out += bool(advice["trip"]["way_out"])
             diverted += advice["outcome"] == "diverted"
     assert diverted > 0 and report["cut_off"]
-    print(f"{title}, {stop_worth_m} m a stop: {diverted} diversions in {seconds:.2f} s", flush=True)
+    found = f"{diverted} diversions and {ways_out} ways out"
+    print(f"{title}, {stop_worth_m} m a stop: {found} in {seconds:.2f} s", flush=True)
+    return ways_out
 
 
 def record_city():
@@ -236,8 +267,7 @@ def recorded_city():
 if __name__ == "__main__":
     with recorded_city():
         for stop_worth_m in [1_000, 100_000]:
-            for title, outage in OUTAGES.items():
-                check_outage(title, outage, stop_worth_m)
+            assert sum(check_outage(title, outage, stop_worth_m) for title, outage in OUTAGES.items())
 
         # The hardest search is for a battery that lasts for much of the longest route, but not all.
         RANGES["limit"] = 100_000
