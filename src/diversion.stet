@@ -71,7 +71,7 @@ pub fn Course.of(spans: [Span], ways_out: WaysOut, route: [Stretch]) -> Course {
     stretches_on,
     next_trouble,
     to_end: Reach.of(spans, [goal]),
-    reserve_m: ways_out.reserve_at(goal),
+    reserve_m: ways_out.reserve_at(goal, proof_only(spans)),
   }
 }
 

@@ -29,11 +29,19 @@ pub spec fn ends_at(drive: Drive, goals: [Arrival], spare_m: Int) -> Bool {
 
 // For each arrival, the least battery that gets a bus from there to a goal.
 pub type Reach { least_battery: List<Int?> }
+  claim every arrival: Arrival {
+    if need(@least_battery, arrival) is some(needed) { needed >= 0 }
+  }
+
+// What `is_within` answers.
+pub spec fn Reach.spares(self, leg: Leg, spare_m: Int) -> Bool {
+  suffices(@least_battery, leg, spare_m)
+}
 
 pub spec fn Reach.is_of(self, spans: [Span], goals: [Arrival]) -> Bool {
   every leg: Leg {
     every spare_m: Range {
-      suffices(@least_battery, leg, spare_m) == can_reach(spans, goals, leg, spare_m)
+      @spares(leg, spare_m) == can_reach(spans, goals, leg, spare_m)
     }
   }
 }
@@ -73,7 +81,7 @@ pub fn Reach.battery_needed(self, arrival: Arrival) -> Int? {
 }
 
 pub fn Reach.is_within(self, leg: Leg, spare_m: Range = 0) -> Bool {
-  claim result == suffices(@least_battery, leg, spare_m)
+  claim result == @spares(leg, spare_m)
 
   arrival = Arrival { span: leg.span, poles: leg.poles }
   @battery_needed(arrival) is some(needed) and needed <= leg.battery_m - spare_m
@@ -82,9 +90,9 @@ pub fn Reach.is_within(self, leg: Leg, spare_m: Range = 0) -> Bool {
 // A leg to drive after this one, from which a goal is still within reach.
 pub fn Reach.next_leg(self, spans: [Span], last: Leg, spare_m: Range) -> Leg? {
   claim match result {
-    some(leg) => safety.follows(spans, last, leg) and suffices(@least_battery, leg, spare_m)
+    some(leg) => safety.follows(spans, last, leg) and @spares(leg, spare_m)
     none => every leg: Leg {
-      not (safety.follows(spans, last, leg) and suffices(@least_battery, leg, spare_m))
+      not (safety.follows(spans, last, leg) and @spares(leg, spare_m))
     }
   }
 

@@ -74,13 +74,19 @@ fn report(
   claim (result is not none) == is_touched(wires, route)
   claim if result is some(sent) { is_report_on(wires, route, types, sent) }
 
-  disrupted_spans = route.path.map(stretch => stretch.span).filter(span => wires.is_disrupted(span))
+  disrupted_spans = disrupted_spans_of(wires, route)
   if disrupted_spans.is_empty() { return none }
 
   course = Course.of(wires.spans, ways_out, path_of(wires, route))
   vehicle_types =
     types.map(vehicle_type => advise(wires, ways_out, course, vehicle_type, stop_worth, patience))
   RouteReport { route: route.name, disrupted_spans, vehicle_types }
+}
+
+fn disrupted_spans_of(wires: Wires, route: Route) -> List<Name> {
+  claim result == route.path.map(stretch => stretch.span).filter(span => wires.has_lost(span))
+
+  route.path.map(stretch => stretch.span).filter(span => wires.is_disrupted(span))
 }
 
 fn path_of(wires: Wires, route: Route) -> List<Stretch> {

@@ -1,15 +1,23 @@
 // How a bus that ends its trip with its poles down gets back on a live wire, or to any depot.
 import ./driving { Leg, Poles, Range, Span }
 import ./reach { Arrival, Reach }
-import ./safety
+import ./safety { Drive }
 
 // One search serves all of a report's routes and vehicle types.
 pub type WaysOut { to_safety: Reach }
 
 // They were worked out for these spans.
 pub spec fn WaysOut.are_on(self, spans: [Span]) -> Bool {
-  any goals: List<Arrival> {
-    are_safe_arrivals(spans, goals) and @to_safety.is_of(spans, goals)
+  every leg: Leg {
+    every spare_m: Range {
+      @to_safety.spares(leg, spare_m) == gets_out_with(spans, leg, spare_m)
+    }
+  }
+}
+
+spec fn gets_out_with(spans: [Span], leg: Leg, spare_m: Int) -> Bool {
+  any drive: Drive {
+    drive.gets_out(spans, leg) and drive.legs[drive.legs.size - 1].battery_m >= spare_m
   }
 }
 
@@ -51,11 +59,11 @@ pub spec fn is_reserve(spans: [Span], arrival: Arrival, reserve_m: Range?) -> Bo
   }
 }
 
-pub fn WaysOut.reserve_at(self, arrival: Arrival) -> Range? {
-  claim every spans: List<Span> {
-    if @are_on(spans) { is_reserve(spans, arrival, result) }
-  }
+pub fn WaysOut.reserve_at(self, arrival: Arrival, spans: ProofOnly<List<Span>>) -> Range? {
+  proved require @are_on(spans)
+  claim is_reserve(spans, arrival, result)
 
+  prove every leg: Leg { safety.can_get_out(spans, leg) == @to_safety.spares(leg, 0) }
   Range.of(try @to_safety.battery_needed(arrival))
 }
 
@@ -64,13 +72,23 @@ pub fn WaysOut.after(self, spans: [Span], arrived: Leg) -> List<Leg> {
   proved require @are_on(spans) and safety.can_get_out(spans, arrived)
   claim safety.is_way_out(spans, arrived, result)
 
-  reserve_m = @reserve_at(Arrival { span: arrived.span, poles: arrived.poles })
+  reserve_m = @reserve_at(Arrival { span: arrived.span, poles: arrived.poles }, proof_only(spans))
     else panic("a bus that can get out has the reserve")
 
   // Only a best way out leaves all of this, so any leg that keeps it is on one.
   spare_m = arrived.battery_m - reserve_m
+  prove every other: Drive {
+    if other.gets_out(spans, arrived) { other.legs[other.legs.size - 1].battery_m <= spare_m }
+  } by {
+    prove @to_safety.spares(arrived, other.legs[other.legs.size - 1].battery_m)
+  }
+
   var legs = List<Leg>(), last = arrived
   while not is_safe(spans[last.span], last.poles) {
+    invariant Drive { legs: [arrived] + legs }.keeps_the_rules(spans)
+    invariant last == ([arrived] + legs)[legs.size] and @to_safety.spares(last, spare_m)
+    invariant every at in 0..legs.size { not safety.is_safe(spans, ([arrived] + legs)[at]) }
+
     last = @to_safety.next_leg(spans, last, spare_m)
       else panic("a bus that can get out, and isn't safe yet, has a leg to drive")
     legs.push(last)

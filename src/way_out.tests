@@ -7,7 +7,7 @@ test "a way out is a drive that the model allows, stops once the bus is safe, an
     spans = model.random_spans(edit rng)
     ways_out = WaysOut.of(spans)
     arrived = Leg { span: rng.below(spans.size), poles: :down, battery_m: rng.below(12) }
-    reserve_m = ways_out.reserve_at(Arrival { span: arrived.span, poles: :down })
+    reserve_m = ways_out.reserve_at(Arrival { span: arrived.span, poles: :down }, proof_only(spans))
     best = model.battery_once_safe(spans, arrived) else {
       expect reserve_m is none or reserve_m is some(needed) and needed > arrived.battery_m
       stranded += 1
