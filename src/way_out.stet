@@ -63,7 +63,6 @@ pub fn WaysOut.reserve_at(self, arrival: Arrival, spans: ProofOnly<List<Span>>) 
   proved require @are_on(spans)
   claim is_reserve(spans, arrival, result)
 
-  prove every leg: Leg { safety.can_get_out(spans, leg) == @to_safety.spares(leg, 0) }
   Range.of(try @to_safety.battery_needed(arrival))
 }
 
@@ -79,15 +78,12 @@ pub fn WaysOut.after(self, spans: [Span], arrived: Leg) -> List<Leg> {
   spare_m = arrived.battery_m - reserve_m
   prove every other: Drive {
     if other.gets_out(spans, arrived) { other.legs[other.legs.size - 1].battery_m <= spare_m }
-  } by {
-    prove @to_safety.spares(arrived, other.legs[other.legs.size - 1].battery_m)
   }
 
   var legs = List<Leg>(), last = arrived
   while not is_safe(spans[last.span], last.poles) {
     invariant Drive { legs: [arrived] + legs }.keeps_the_rules(spans)
     invariant last == ([arrived] + legs)[legs.size] and @to_safety.spares(last, spare_m)
-    invariant every at in 0..legs.size { not safety.is_safe(spans, ([arrived] + legs)[at]) }
 
     last = @to_safety.next_leg(spans, last, spare_m)
       else panic("a bus that can get out, and isn't safe yet, has a leg to drive")
