@@ -105,7 +105,7 @@ test "there's no way if either end of the route is closed" {
 
 test "a trip is one that the model allows, and as good as the model's best if it says so" {
   patience = each(0, 5, 20, 10_000)
-  var rng = random.new(2), detours = 0, refusals = 0
+  var rng = random.new(2), detours = 0, refusals = 0, unsafe_ends = 0
   for _ in 0..20_000 {
     spans = model.random_spans(edit rng)
     route = model.random_route(edit rng, spans)
@@ -140,9 +140,10 @@ test "a trip is one that the model allows, and as good as the model's best if it
     expect found.is_best or patience < 10_000
     if found.is_best { expect best == (cost, trip[trip.size - 1].leg.battery_m) }
     if trip.any(step => step.stretch is none) { detours += 1 }
+    if trip.size > 1 and not model.is_safe(spans, trip[trip.size - 1].leg) { unsafe_ends += 1 }
   }
 
-  expect detours > 500 and refusals > 500
+  expect detours > 500 and refusals > 500 and unsafe_ends > 200
 }
 
 // From 2 to 512 spans in a ring, with turns across it. Anything up to all of the wire is dead.
