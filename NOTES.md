@@ -1,20 +1,9 @@
 # Notes
 
 ## Open questions about the spec
-- **Does a battery recharge under the wires?** The spec doesn't say, so it's taken not to. A bus
-  begins its route with its type's whole range, and that has to last to the route's end. Record the
-  range that a type can be relied on for in every trip.
-- **Which diversion is best?** One that missed the fewest stops at any price would cross the city to
-  serve one more. So the best has the least sum of its meters off the route and a price for each
-  missed stop. That price is 1,000 m unless the dispatcher gives another.
-- **May a route be cut short?** It's taken that it may not. If a bus can't drive the route's first
-  or last span, the answer is that there's no way. So one closed span at a terminus leaves the whole
-  route without advice. The alternative is to turn back early, at places recorded for that.
-- **May a trip end with the poles down?** Not under a live wire, since the next trip would start on
-  a spent battery. So there's no way if no marked place can be reached before the terminus.
-- **How large can the network be, and how many ask at once?** The engineers' records aren't limited
-  in number, and each report is worked out afresh. README.md says where that stops working. The
-  alternatives are a quota on those records, and one answer shared by everyone who asks at once.
+- **What if `ADMIN_TOKEN` is set to a token that the desk gave to an account?** It's then taken to be
+  the admin's, so removing that account doesn't end it. Always make a fresh one. The alternative is
+  for the server to refuse to start with such a token.
 
 ## Rules that must always hold
 1. A vehicle without a battery is never sent along a dead or unwired span.
@@ -33,6 +22,19 @@
 12. A way out keeps every rule that a trip keeps on closures, turns, poles and range.
 
 ## Other rules that a user would notice
+- A battery never recharges. A bus begins its route with its type's whole range, and that has to
+  last for the trip and its way out.
+- The best trip has the least sum of its meters off the route and a price for each missed stop. That
+  price is 1,000 m unless the dispatcher gives another.
+- The best trip is chosen among those that have a way out, so a longer detour that saves battery may
+  win. Of two that are equally good, the one that leaves more battery is chosen.
+- A trip that ends under a live wire ends with its poles up. So there's no way if no marked place
+  can be reached before the terminus.
+- A route isn't cut short, for now. If a bus can't drive its first or last span, there's no way.
+- A way out may use all of the battery. It stops at the first span that's driven with the poles up,
+  or at the first depot, and nothing is checked beyond there.
+- Any depot will do for a way out, even one with no vehicles. A vehicle is still cut off unless it
+  can get to its own.
 - A bus drives each span with its poles up all the way or down all the way. To lower them for less,
   split the span.
 - A bus with its poles down uses its battery even under a live wire.
@@ -44,10 +46,6 @@
 - Stops are served in the route's order. One that a detour passes out of order counts as missed.
 - Missed stops are listed in the route's order. A stop that a route serves more than once is listed
   for each call that's missed, even if another is made.
-- The best trip is chosen among those that have a way out, so a longer detour that saves battery may
-  win. Of two that are equally good, the one that leaves more battery is chosen.
-- Any depot will do for a way out, even one with no vehicles. A vehicle is still cut off unless it
-  can get to its own.
 - A vehicle has to be able to drive the whole of the span that it's on, and can't raise its poles on
   that span. So one on a closed span is cut off.
 - A vehicle is listed as cut off even if no disruption is to blame. One with no position is taken to
@@ -56,4 +54,7 @@
 - `ADMIN_TOKEN` is the only token of account 1, and ends only when the server is started with
   another. A token that the database holds for that account gets 401.
 - If account 1 was removed from an older database, it stays unlisted, and `ADMIN_TOKEN` still works.
+- The disruptions in force may name 20,000 things, and a route may have 1,000 stops. There's no quota
+  on the engineers' records.
+- Each report is worked out afresh, and no answer is shared among callers.
 - Names are compared exactly, so Husova, husova and Husová are three streets.

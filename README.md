@@ -82,7 +82,7 @@ These hold for every report and every preview, of the records that it read. A pr
 
 **Routes** (src/route_reports.stet)
 - A route is reported just when one of its spans is closed or has lost its power, and it then has advice for every vehicle type.
-- A type is told `no_way` only if no trip on that type's range keeps the rules below.
+- A type is told `no_way` only if no trip on that type's range keeps the rules below, which include having a way out.
 - A trip's missed stops are those on the parts of the route that it doesn't serve, in the route's order, and once for each call that's missed (5).
 - `added_m` is the trip's length less the route's. The outcome is `keeps_route` just when the trip serves the whole route with no detour.
 - A report's searches share one allowance of ways to compare before they hurry. That a search keeps to its share is only tested.
@@ -93,6 +93,8 @@ These hold for every report and every preview, of the records that it read. A pr
 - Poles go back up only at a marked place (3), and are up at the end if there's a live wire there.
 - It uses no closed span, takes only recorded turns, and keeps its poles up only through wired ones (4).
 - It goes from the route's first span to its last. It serves the route's parts in order, and only those that it drives.
+- It ends on a live wire or at a depot's junction, or else its way out gets there on the battery that's left (11).
+- Its way out goes on from its last leg, and keeps the same rules on closures, turns, poles and range (12). It stops as soon as the bus is on a live wire or at a depot, and no other way out uses less battery.
 
 **Vehicles** (src/cut_off.stet)
 - A vehicle that has a position is listed as cut off just when no drive from there, by the same rules of the wires and the battery, gets to its depot (6).
@@ -103,7 +105,7 @@ They begin with what `Records.load` returns in src/desk.stet, and end with the r
 
 ## What's checked at run time
 
-- Once it has found that a bus can reach a route's end, the server has to come up with a trip. That's checked on every search, and the whole report fails with an error if it doesn't. No test has made that happen.
+- Once it has found that a bus can reach a route's end, the server has to come up with a trip. That's checked on every search, and the whole report fails with an error if it doesn't. The same goes for finding each leg of a way out, once it's known that there is one. No test has made either happen.
 - At each change, the database checks that a turn leads from the end of one span to the start of the next, that a route follows recorded turns, and that whatever a record names exists. The first of those is what keeps a bus to each span's direction (4).
 - A report that needs more than 30 s or 256 MiB fails with an error.
 
@@ -117,9 +119,9 @@ They begin with what `Records.load` returns in src/desk.stet, and end with the r
 - That a token stops working when the desk says that its account was removed or its token replaced (10).
 - That the most disruptions that are accepted, and routes with the most stops, can still be listed and reported on (9). test/large_records.py tries each list with the shortest names and the longest.
 - The other refusals, and requests that race.
-- Speed. test/city.py drives every proposed trip in a city of 2,400 spans, and works out for itself which routes are disrupted and which vehicles are cut off. A report there takes up to about 2 s on four cores.
+- Speed. test/city.py drives every proposed trip and its way out in a city of 2,400 spans, and works out for itself which routes are disrupted and which vehicles are cut off. A report there takes up to about 2 s on four cores.
 
 ## Where it gets too slow
 
-- slow/busy_city.py shuts down half of a city with 9,800 spans, 51 routes and 14 vehicle types, and its report takes about 14 s on four cores. Four such reports at once take no longer, but ten at once all ran out of time. Forty reports at once on one dead section take 5 s.
-- A closure on 400 routes of 1,000 spans each takes 28 s with four types, which is nearly all that a request has.
+- slow/busy_city.py shuts down half of a city with 9,800 spans, 51 routes and 14 vehicle types, and its report takes about 14 s on four cores. Four such reports at once take no longer, but ten at once all ran out of time. Forty reports at once on one dead section take from 1 to 18 s with four types, depending on the section. With all 14 they take 18 s or more, and for some sections not all are answered.
+- A closure on 400 routes of 1,000 spans each takes 18 to 28 s with four types, depending on the machine, which can be nearly all that a request has.
