@@ -1,9 +1,7 @@
 # Notes
 
 ## Open questions about the spec
-- **What if `ADMIN_TOKEN` is set to a token that the desk gave to an account?** It's then taken to be
-  the admin's, so removing that account doesn't end it. Always make a fresh one. The alternative is
-  for the server to refuse to start with such a token.
+None.
 
 ## Rules that must always hold
 1. A vehicle without a battery is never sent along a dead or unwired span.
@@ -20,6 +18,9 @@
     works.
 11. No proposed trip leaves a bus with too little battery to get back on a live wire or to a depot.
 12. A way out keeps every rule that a trip keeps on closures, turns, poles and range.
+13. A bus can drive a short turn round after round, as often as the desk says, without breaking a
+    rule of closures, turns, poles or range.
+14. Every call at a stop is either served by one of a type's short turns or listed as missed.
 
 ## Other rules that a user would notice
 - A battery never recharges. A bus begins its route with its type's whole range, and that has to
@@ -30,7 +31,17 @@
   win. Of two that are equally good, the one that leaves more battery is chosen.
 - A trip that ends under a live wire ends with its poles up. So there's no way if no marked place
   can be reached before the terminus.
-- A route isn't cut short, for now. If a bus can't drive its first or last span, there's no way.
+- A trip is never cut short. If a bus can't drive its route's first or last span, there's no way, and
+  the dispatcher can ask for short turns.
+- A short turn begins with its poles up on a span that has a stop, and ends on a later one that has
+  a stop. Its way back leads to where the bus can take the first span with its poles up again. One
+  battery has to last for `min_rounds` rounds.
+- The best short turn serves the most stops, however long its detours are. Ties go to the least
+  battery, then the shortest round, then the fewest meters of detour before the way back.
+- Each type gets the best short turn, the best wholly before it and the best wholly after it.
+- A short turn's stops are counted by calls, so a stop that it serves twice counts twice. Its way
+  back serves none, even those that it passes.
+- A short turn is offered even if no depot can be reached from it.
 - A way out may use all of the battery. It stops at the first span that's driven with the poles up,
   or at the first depot, and nothing is checked beyond there.
 - Any depot will do for a way out, even one with no vehicles. A vehicle is still cut off unless it
@@ -53,6 +64,8 @@
 - If a type's range is lowered after a position was reported, the smaller of the two counts.
 - `ADMIN_TOKEN` is the only token of account 1, and ends only when the server is started with
   another. A token that the database holds for that account gets 401.
+- If `ADMIN_TOKEN` is set to a token that the desk gave to an account, it's taken to be the admin's,
+  so removing that account doesn't end it.
 - If account 1 was removed from an older database, it stays unlisted, and `ADMIN_TOKEN` still works.
 - The disruptions in force may name 20,000 things, and a route may have 1,000 stops. There's no quota
   on the engineers' records.

@@ -45,7 +45,7 @@ It listens on 127.0.0.1:8080, unless `HOST` or `PORT` say otherwise. This record
 
 ## The API
 
-Every request but `GET /healthz` needs a bearer token. The roles are `dispatcher`, `engineer` and `admin`, and each may do what those before it may. `ADMIN_TOKEN` is the token of account 1, which is named admin. Removing that account or giving it a new token gets 409, so to end the token, restart the server with another.
+Every request but `GET /healthz` needs a bearer token. The roles are `dispatcher`, `engineer` and `admin`, and each may do what those before it may. `ADMIN_TOKEN` is the token of account 1, which is named admin. Removing that account or giving it a new token gets 409, so to end the token, restart the server with another. Always make a fresh one, and never use a token that the desk gave to an account.
 
 | Request | Does |
 |-|-|
