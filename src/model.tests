@@ -54,6 +54,22 @@ pub fn legs_from(spans: [Span], first: Leg) -> List<Leg> {
   legs
 }
 
+// Every leg that can come any time after this one, and the shortest drive that ends with it.
+pub fn lengths_after(spans: [Span], first: Leg) -> Map<Leg, Int> {
+  var lengths = Map<Leg, Int>(), changed: List<(Leg, Int)> = [(first, 0)], done = 0
+  while changed.get(done) is some((last, so_far)) {
+    done += 1
+    for leg in legs_after(spans, last) {
+      length_m = so_far + spans[leg.span].length_m
+      if lengths.get(leg) is some(known) and known <= length_m { continue }
+      lengths[leg] = length_m
+      changed.push((leg, length_m))
+    }
+  }
+
+  lengths
+}
+
 pub fn is_safe(spans: [Span], leg: Leg) -> Bool {
   leg.poles == :up or spans[leg.span].ends_at_depot
 }

@@ -11,7 +11,9 @@ import ./safety { Drive }
 // The end of a span, and how a bus's poles are as it gets there.
 pub data Arrival { span: Size, poles: Poles }
 
-fn Arrival.node(self) -> Int { 2 * @span + Int(@poles) }
+pub fn Arrival.of(leg: Leg) -> Arrival { Arrival { span: leg.span, poles: leg.poles } }
+
+pub fn Arrival.node(self) -> Int { 2 * @span + Int(@poles) }
 
 // A bus that has just driven this leg can go on to one of the goals by the rules, or is at one,
 // with this much battery to spare.
@@ -107,9 +109,9 @@ pub fn Reach.next_leg(self, spans: [Span], last: Leg, spare_m: Range) -> Leg? {
 }
 
 // A turn, as it's seen from the span that it leads to.
-data Entrance { from: Size, turn: Turn }
+pub data Entrance { from: Size, turn: Turn }
 
-fn entrances_of(spans: [Span]) -> List<List<Entrance>> {
+pub fn entrances_of(spans: [Span]) -> List<List<Entrance>> {
   claim result.size == spans.size
   claim every to, entrances in result { are_entrances_to(spans, to, entrances) }
 
