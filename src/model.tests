@@ -138,3 +138,78 @@ pub fn best_score(spans: [Span], route: [Stretch], range_m: Int, stop_worth: Int
 
   scores.min_by(((cost, battery_m)) => (cost, -battery_m))
 }
+
+// A short turn's stops, negated, and its battery, length and meters of detour. The least is best.
+pub type Rank = (Int, Int, Int, Int)
+
+// Whether a bus that has driven this leg can take that span with its poles up.
+pub fn can_begin(spans: [Span], last: Leg, span: Int) -> Bool {
+  legs_after(spans, last).any(leg => leg.span == span and leg.poles == :up)
+}
+
+// A bus partway through a round, and the last stretch that it served. On its way back, that's one
+// past the last that it may serve.
+data Lap { leg: Leg, served: Int }
+
+// The rank of the best short turn within `first..until`. From each start, it improves the rank of
+// each state that a bus can be in until none changes.
+pub fn best_rank(
+  spans: [Span],
+  route: [Stretch],
+  first: Int,
+  until: Int,
+  range_m: Int,
+  min_rounds: Int,
+) -> Rank? {
+  var rounds = List<Rank>()
+  for from in first..until {
+    start = route[from]
+    if start.stops.is_empty() { continue }
+    var changed = legs_at_start(spans, start.span, :up, range_m)
+      .filter(leg => leg.poles == :up)
+      .map(leg => Lap { leg, served: from })
+    opening: Rank = (-start.stops.size, 0, spans[start.span].length_m, 0)
+    var ranks = Map.of(changed, state => (state, opening)), done = 0
+    while changed.get(done) is some(state) {
+      done += 1
+      for (after, rank) in moves_of_round(spans, route[..until], state, ranks[state], range_m) {
+        if rank.1 * min_rounds > range_m { continue }
+        if ranks.get(after) is some(known) and known <= rank { continue }
+        ranks[after] = rank
+        changed.push(after)
+      }
+    }
+
+    for state, rank in ranks {
+      if state.served == until and can_begin(spans, state.leg, start.span) { rounds.push(rank) }
+    }
+  }
+
+  rounds.min()
+}
+
+fn moves_of_round(
+  spans: [Span],
+  route: [Stretch],
+  state: Lap,
+  rank: Rank,
+  range_m: Int,
+) -> List<(Lap, Rank)> {
+  (stops, _, so_far_m, detour_m) = rank
+  var moves = List<(Lap, Rank)>()
+  for leg in legs_after(spans, state.leg) {
+    (used_m, length_m) = (range_m - leg.battery_m, spans[leg.span].length_m)
+    added_m = if state.served == route.size { 0 } else { length_m }
+    off_route = Lap { leg, served: state.served }
+    moves.push((off_route, (stops, used_m, so_far_m + length_m, detour_m + added_m)))
+    for at, stretch in route {
+      if at <= state.served or stretch.span != leg.span { continue }
+      serving = (stops - stretch.stops.size, used_m, so_far_m + length_m, detour_m)
+      moves.push((Lap { leg, served: at }, serving))
+      if stretch.stops.is_empty() { continue }
+      moves.push((Lap { leg, served: route.size }, serving))
+    }
+  }
+
+  moves
+}
