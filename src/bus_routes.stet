@@ -37,6 +37,12 @@ pub fn routes(edit tx: Tx) -> List<Route> {
   paths.map((name, path) => Route { name, path })
 }
 
+pub fn route_named(edit tx: Tx, name: Name) -> Route? {
+  rows = tx.all<StretchRow>("select * from stretch where route = {name} order by position")
+  if rows.is_empty() { return none }
+  Route { name, path: rows.map(row => row.stretch) }
+}
+
 fn list_routes(_: Dispatcher, edit tx: Tx) -> List<Route> { routes(edit tx) }
 
 fn put_route(_: Engineer, edit tx: Tx, name: Name, route: RouteFields) {

@@ -17,6 +17,7 @@ import ./disruptions
 import ./fleet
 import ./network
 import ./refusals
+import ./short_turn_desk
 
 fn add_routes(edit router: access.Router) {
   // Records are saved and removed by name, so a write that's sent twice does no harm.
@@ -28,6 +29,7 @@ fn add_routes(edit router: access.Router) {
   fleet.add_routes(edit router)
   disruptions.add_routes(edit router)
   desk.add_routes(edit router)
+  short_turn_desk.add_routes(edit router)
   router.health("/healthz", () => true)
 }
 

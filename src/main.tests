@@ -123,6 +123,7 @@ fn set_up_company(name: Str) -> Customer {
   save(dispatcher, "/positions/3601", position("loop", "up", 500))
   save(dispatcher, "/disruptions/works", `{"closed_streets":["Husova"]}`)
   _ = dispatcher.post("/diversions/preview", `{"dead_sections":["North"]}`)
+  _ = dispatcher.get("/short-turns/32")
   Customer {
     people: [engineer, dispatcher],
     staff: [admin()],

@@ -88,9 +88,9 @@ data Way { score: Score, previous: WayId? }
 // A visit's index, and a place among the ways that were kept there.
 data WayId { visit: u16, place: u16 }
 
-data Round { score: Score, visits: List<Visit> }
+data Candidate { score: Score, visits: List<Visit> }
 
-type Search { bounds: Bounds, patience: Int, best: Round? = none }
+type Search { bounds: Bounds, patience: Int, best: Candidate? = none }
 
 fn Search.has_given_up(self) -> Bool { @patience <= 0 and @best is not none }
 
@@ -129,7 +129,7 @@ fn Search.settle(edit self, spans: [Span], hops: Hops, start: Start, width: Int)
   }
 
   if best_end is some((score, last)) and (@best.map(known => score.beats(known.score)) else true) {
-    @best = Round { score, visits: trail_to(hops, ways, last) }
+    @best = Candidate { score, visits: trail_to(hops, ways, last) }
   }
 
   is_thorough
@@ -141,7 +141,8 @@ data Limit { least_stops: Int, battery_m: Int }
 // The best way to one visit for each number of stops.
 type Sieve { by_stops: List<Way?>, filled: List<Int> = [] }
 
-// Adds each way that's one hop longer than one to an earlier visit, and returns how many it weighed.
+// Adds each way that's one hop longer than one to an earlier visit, and returns how many it
+// weighed.
 fn Sieve.add_ways_to(
   edit self,
   spans: [Span],
@@ -171,14 +172,18 @@ fn Sieve.add_ways_to(
         none => @filled.push(score.stops)
       }
 
-      @by_stops[score.stops] = Way { score, previous: WayId { visit: u16(from), place: u16(place) } }
+      @by_stops[score.stops] = Way {
+        score,
+        previous: WayId { visit: u16(from), place: u16(place) },
+      }
     }
   }
 
   weighed
 }
 
-// Empties it, and returns the ways that use less battery than any with more stops, most stops first.
+// Empties it, and returns the ways that use less battery than any with more stops, most stops
+// first.
 fn Sieve.take_worthwhile(edit self) -> List<Way> {
   var kept = List<Way>()
   @filled.sort()

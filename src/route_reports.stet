@@ -89,7 +89,7 @@ fn disrupted_spans_of(wires: Wires, route: Route) -> List<Name> {
   route.path.map(stretch => stretch.span).filter(span => wires.is_disrupted(span))
 }
 
-fn path_of(wires: Wires, route: Route) -> List<Stretch> {
+pub fn path_of(wires: Wires, route: Route) -> List<Stretch> {
   claim is_path_of(wires, route, result)
 
   route.path.map(stretch => Stretch {
@@ -148,7 +148,7 @@ fn describe(wires: Wires, path: [Stretch], found: Found, onward: [driving.Leg]) 
   }
 }
 
-fn describe_step(wires: Wires, step: Step) -> Leg {
+pub fn describe_step(wires: Wires, step: Step) -> Leg {
   Leg {
     span: wires.records[step.leg.span].name,
     street: wires.records[step.leg.span].fields.value.street,
@@ -158,7 +158,7 @@ fn describe_step(wires: Wires, step: Step) -> Leg {
   }
 }
 
-fn missed_stops(path: [Stretch], steps: [Step]) -> List<Text> {
+pub fn missed_stops(path: [Stretch], steps: [Step]) -> List<Text> {
   claim result == stops_not_served(path, steps)
 
   served = Set.of(steps.filter_map(step => step.stretch))

@@ -8,8 +8,16 @@ import ./planning { Bounds, Plan }
 // How many rounds one battery has to last.
 pub type MinRounds = Int where 1 <= it <= 100
 
-// Its first round, from a full battery. `steps` serve the stretches `from` to `to`.
-pub data ShortTurn { from: Size, to: Size, steps: List<Step>, way_back: List<Leg>, is_best: Bool }
+// A short turn's first round, from a full battery. `steps` serve the stretches `from` to `to`.
+pub data Round { from: Size, to: Size, steps: List<Step>, way_back: List<Leg>, is_best: Bool }
+
+pub fn Round.legs(self) -> List<Leg> { @steps.map(step => step.leg) + @way_back }
+
+// Its first leg has the poles up, and so ends with all of the battery.
+pub fn Round.battery_use(self) -> Int {
+  legs = @legs()
+  legs[0].battery_m - legs[legs.size - 1].battery_m
+}
 
 // The best short turn, the best wholly before it and the best wholly after it, in the route's
 // order. Each of the three searches has this much patience.
@@ -19,30 +27,24 @@ pub fn find_all(
   range_m: Range,
   min_rounds: MinRounds,
   patience: Size,
-) -> List<ShortTurn> {
+) -> List<Round> {
   whole = Bounds { first: 0, until: hops.route.size, battery_m: range_m / min_rounds }
   best = find(streets, hops, whole, range_m, patience) else return []
   before = find(streets, hops, Bounds { ..whole, until: best.from }, range_m, patience)
   after = find(streets, hops, Bounds { ..whole, first: best.to + 1 }, range_m, patience)
 
-  var found = List<ShortTurn>()
+  var found = List<Round>()
   if before is some(earlier) { found.push(earlier) }
   found.push(best)
   if after is some(later) { found.push(later) }
   found
 }
 
-fn find(
-  streets: Streets,
-  hops: Hops,
-  bounds: Bounds,
-  range_m: Range,
-  patience: Size,
-) -> ShortTurn? {
+fn find(streets: Streets, hops: Hops, bounds: Bounds, range_m: Range, patience: Size) -> Round? {
   drive(streets, hops, try planning.best_plan(streets.spans, hops, bounds, patience), range_m)
 }
 
-fn drive(streets: Streets, hops: Hops, plan: Plan, range_m: Range) -> ShortTurn {
+fn drive(streets: Streets, hops: Hops, plan: Plan, range_m: Range) -> Round {
   (start, end) = (plan.visits[0], plan.visits[plan.visits.size - 1])
   first = Leg { span: hops.route[start.at].span, poles: :up, battery_m: range_m }
   var steps: List<Step> = [Step { leg: first, stretch: start.at }]
@@ -56,7 +58,7 @@ fn drive(streets: Streets, hops: Hops, plan: Plan, range_m: Range) -> ShortTurn 
 
   cost = hops.cost(end, start) else panic("a plan takes only known hops")
   back = streets.drive(steps[steps.size - 1].leg, start.arrival(hops.route), cost)
-  ShortTurn {
+  Round {
     from: start.at,
     to: end.at,
     steps,

@@ -4,7 +4,7 @@ import ./driving { Span, Turn }
 import ./model { Rank }
 
 // Checks a short turn against the model's rules, and returns its rank.
-fn checked_rank(spans: [Span], route: [Stretch], range_m: Int, turn: ShortTurn) -> Rank {
+fn checked_rank(spans: [Span], route: [Stretch], range_m: Int, turn: Round) -> Rank {
   legs = turn.steps.map(step => step.leg) + turn.way_back
   expect legs[0].poles == :up
     and model.legs_at_start(spans, legs[0].span, :up, range_m).has(legs[0])
@@ -35,7 +35,7 @@ fn checked(
   range_m: Range,
   min_rounds: MinRounds,
   patience: Size,
-) -> List<ShortTurn> {
+) -> List<Round> {
   // The table is made for the type with the longest range, which may be another.
   streets = Streets.of(spans)
   hops = Hops.of(streets, route, range_m / min_rounds + range_m % 3)

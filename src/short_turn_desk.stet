@@ -1,0 +1,63 @@
+// The dispatcher's next question: along which parts of this route can buses still shuttle? Each
+// answer is worked out afresh, from the records as they were at one moment.
+import error
+import server/db { Tx }
+import server/http
+import server/verbs { Verbs }
+import ./access { Dispatcher }
+import ./bus_routes { Route }
+import ./disruptions { Outage }
+import ./fleet { VehicleType }
+import ./names { Name }
+import ./network { Connection }
+import ./short_turn { MinRounds }
+import ./short_turn_reports { Report }
+import ./wires { Wires }
+
+pub fn add_routes(edit router: access.Router) {
+  // A long route in a large city can take longer than a request usually may.
+  router.with(http.Options { slow: :finish }, group => {
+    group.read("GET /short-turns/:route", show_short_turns)
+  })
+}
+
+data Preferences is http.Query { min_rounds: MinRounds = 1 }
+
+data Records {
+  route: Route,
+  spans: List<network.Span>,
+  connections: List<Connection>,
+  vehicle_types: List<VehicleType>,
+  outage: Outage,
+}
+
+fn Records.load(edit tx: Tx, route: Name) -> Records {
+  Records {
+    route: error.found(bus_routes.route_named(edit tx, route)),
+    spans: network.spans(edit tx),
+    connections: network.connections(edit tx),
+    vehicle_types: fleet.vehicle_types(edit tx),
+    outage: disruptions.in_force(edit tx),
+  }
+}
+
+fn Records.report(self, min_rounds: MinRounds) -> Report {
+  // A short turn has no way out, so no span needs to be marked as ending at a depot.
+  today = Wires.of(@spans, @connections, [], @outage)
+  short_turn_reports.report(today, @route, @vehicle_types, min_rounds)
+}
+
+// This runs after the snapshot has ended, so that it holds neither a connection nor the core.
+fn answer(request: http.Request, records: Records, preferences: Preferences) -> Report {
+  request.compute(() => records.report(preferences.min_rounds))
+}
+
+fn show_short_turns(
+  _: Dispatcher,
+  request: http.Request,
+  route: Name,
+  preferences: Preferences,
+) -> Report {
+  records = db.snapshot(tx => Records.load(edit tx, route))
+  answer(request, records, preferences)
+}
