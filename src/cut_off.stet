@@ -1,7 +1,7 @@
 // Finds the vehicles that can't get back to their depots.
 import json { Json }
 import ./driving { Leg, Poles }
-import ./fleet { VehicleOut }
+import ./fleet { Position, VehicleOut }
 import ./names { Name }
 import ./reach { Arrival, Reach }
 import ./safety { Drive }
@@ -43,7 +43,10 @@ fn cut_off_from(wires: Wires, gate: Name, its_vehicles: [VehicleOut]) -> List<Cu
   home = Reach.of(wires.spans, goals)
   var cut_off = List<CutOff>()
   for vehicle in its_vehicles {
-    if gets_home(wires, home, vehicle, proof_only(goals)) { continue }
+    // An engineer may have lowered the type's range since the position was reported.
+    battery_m = min(vehicle.position.battery_m, vehicle.battery_range_m)
+    position = Position { ..vehicle.position, battery_m }
+    if gets_home(wires, home, position, gate, proof_only(goals)) { continue }
     cut_off.push(CutOff {
       vehicle: vehicle.name,
       depot: vehicle.depot,
@@ -52,6 +55,20 @@ fn cut_off_from(wires: Wires, gate: Name, its_vehicles: [VehicleOut]) -> List<Cu
   }
 
   cut_off
+}
+
+// For each of these positions, whether a vehicle there can get to the junction.
+pub fn judge_positions(wires: Wires, gate: Name, positions: [Position]) -> Map<Position, Bool> {
+  claim every position, answer in result { answer == can_get_to(wires, position, gate) }
+
+  goals = arrivals_at(wires, gate)
+  home = Reach.of(wires.spans, goals)
+  var answers = Map<Position, Bool>()
+  for position in positions {
+    answers[position] = gets_home(wires, home, position, gate, proof_only(goals))
+  }
+
+  answers
 }
 
 fn arrivals_at(wires: Wires, junction: Name) -> List<Arrival> {
@@ -70,17 +87,15 @@ fn arrivals_at(wires: Wires, junction: Name) -> List<Arrival> {
 fn gets_home(
   wires: Wires,
   home: Reach,
-  vehicle: VehicleOut,
+  position: Position,
+  gate: Name,
   goals: ProofOnly<List<Arrival>>,
 ) -> Bool {
-  proved require home.is_of(wires.spans, goals)
-    and are_arrivals_at(wires, vehicle.depot_junction, goals)
-  claim result == can_get_home(wires, vehicle)
+  proved require home.is_of(wires.spans, goals) and are_arrivals_at(wires, gate, goals)
+  claim result == can_get_to(wires, position, gate)
 
-  // An engineer may have lowered the type's range since the position was reported.
-  battery_m = min(vehicle.position.battery_m, vehicle.battery_range_m)
-  span = wires.index_of(vehicle.position.span)
-  starts = driving.first_legs(wires.spans, span, vehicle.position.poles, battery_m)
+  span = wires.index_of(position.span)
+  starts = driving.first_legs(wires.spans, span, position.poles, position.battery_m)
   starts.any(leg => home.is_within(leg))
 }
 
@@ -110,22 +125,28 @@ spec fn is_about(entry: CutOff, vehicle: VehicleOut) -> Bool {
     and entry.span == vehicle.position.span
 }
 
+// It has no more battery than was reported or its type has.
 spec fn can_get_home(wires: Wires, vehicle: VehicleOut) -> Bool {
-  any drive: Drive { is_way_home(wires, vehicle, drive) }
+  battery_m = min(vehicle.position.battery_m, vehicle.battery_range_m)
+  can_get_to(wires, Position { ..vehicle.position, battery_m }, vehicle.depot_junction)
 }
 
-spec fn is_way_home(wires: Wires, vehicle: VehicleOut, drive: Drive) -> Bool {
+pub spec fn can_get_to(wires: Wires, position: Position, gate: Name) -> Bool {
+  any drive: Drive { is_way_home(wires, position, gate, drive) }
+}
+
+spec fn is_way_home(wires: Wires, position: Position, gate: Name, drive: Drive) -> Bool {
   drive.keeps_the_rules(wires.spans)
-    and is_start(wires, vehicle, drive.legs[0])
-    and leads_to(wires, drive.legs[drive.legs.size - 1].span, vehicle.depot_junction)
+    and is_start(wires, position, drive.legs[0])
+    and leads_to(wires, drive.legs[drive.legs.size - 1].span, gate)
 }
 
-// It drives the span that it's on, on no more battery than was reported or its type has.
-spec fn is_start(wires: Wires, vehicle: VehicleOut, leg: Leg) -> Bool {
+// It drives the span that it's on.
+spec fn is_start(wires: Wires, position: Position, leg: Leg) -> Bool {
   wires.records.get(leg.span) is some(record)
-    and record.name == vehicle.position.span
-    and safety.is_sound(wires.spans, min(vehicle.position.battery_m, vehicle.battery_range_m), leg)
-    and (vehicle.position.poles == :up or leg.poles == :down)
+    and record.name == position.span
+    and safety.is_sound(wires.spans, position.battery_m, leg)
+    and (position.poles == :up or leg.poles == :down)
 }
 
 spec fn leads_to(wires: Wires, span: Int, junction: Name) -> Bool {

@@ -50,8 +50,10 @@ fn delete_vehicle_type(_: Engineer, edit tx: Tx, name: Name) {
 // ## Depots
 
 // A vehicle is home when it has driven any span that ends at its depot's junction.
-data Depot is Json, Row { name: Name, junction: Name }
+pub data Depot is Json, Row { name: Name, junction: Name }
 data DepotFields is Json { junction: Name }
+
+pub fn depots(edit tx: Tx) -> List<Depot> { tx.all<Depot>("select * from depot order by name") }
 
 pub fn depot_junctions(edit tx: Tx) -> List<Name> { tx.all<Name>("select junction from depot") }
 

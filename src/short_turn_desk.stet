@@ -7,7 +7,7 @@ import server/verbs { Verbs }
 import ./access { Dispatcher }
 import ./bus_routes { Route }
 import ./disruptions { Outage }
-import ./fleet { VehicleType }
+import ./fleet { Depot, VehicleType }
 import ./names { Name }
 import ./network { Connection }
 import ./short_turn { MinRounds }
@@ -27,6 +27,7 @@ data Records {
   route: Route,
   spans: List<network.Span>,
   connections: List<Connection>,
+  depots: List<Depot>,
   vehicle_types: List<VehicleType>,
   outage: Outage,
 }
@@ -36,15 +37,15 @@ fn Records.load(edit tx: Tx, route: Name) -> Records {
     route: error.found(bus_routes.route_named(edit tx, route)),
     spans: network.spans(edit tx),
     connections: network.connections(edit tx),
+    depots: fleet.depots(edit tx),
     vehicle_types: fleet.vehicle_types(edit tx),
     outage: disruptions.in_force(edit tx),
   }
 }
 
 fn Records.report(self, min_rounds: MinRounds) -> Report {
-  // A short turn has no way out, so no span needs to be marked as ending at a depot.
-  today = Wires.of(@spans, @connections, [], @outage)
-  short_turn_reports.report(today, @route, @vehicle_types, min_rounds)
+  today = Wires.of(@spans, @connections, @depots.map(depot => depot.junction), @outage)
+  short_turn_reports.report(today, @route, @vehicle_types, @depots, min_rounds)
 }
 
 // This runs after the snapshot has ended, so that it holds neither a connection nor the core.

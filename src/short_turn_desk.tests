@@ -58,7 +58,7 @@ fn line_for(turn: ShortTurn) -> Text {
   legs = turn.legs.map(leg => if leg.is_detour { "({shown(leg)})" } else { shown(leg) }).join(", ")
   back = turn.way_back.map(leg => shown(leg)).join(", ")
   rounds = if turn.rounds is some(count) { " x {count}" } else { "" }
-  "{turn.from} to {turn.to}: {legs}; back [{back}]; {turn.round_m} m{rounds}"
+  "{turn.from} to {turn.to}: {legs}; back [{back}]; {turn.round_m} m{rounds}; [{turn.depots.join(", ")}]"
 }
 
 fn shown(leg: route_reports.Leg) -> Text { "{leg.span} {leg.poles.name} {leg.battery_left_m}" }
@@ -69,12 +69,12 @@ fn wired(spans: Str, range_m: Int) -> Text {
 }
 
 fn near(range_m: Int) -> Text {
-  "0 to 1: {wired("ab bc", range_m)}; back [{wired("cb ba", range_m)}]; 1200 m"
+  "0 to 1: {wired("ab bc", range_m)}; back [{wired("cb ba", range_m)}]; 1200 m; [West]"
 }
 
-fn far(range_m: Int, rounds: Int) -> Text {
+fn far(range_m: Int, rounds: Int, depots: Str = "") -> Text {
   back = "fe up {range_m}, ed down {range_m - 300}"
-  "3 to 4: {wired("de ef", range_m)}; back [{back}]; 1200 m x {rounds}"
+  "3 to 4: {wired("de ef", range_m)}; back [{back}]; 1200 m x {rounds}; [{depots}]"
 }
 
 test "a severed line gets buses on both sides, if they can turn round there" {
@@ -103,7 +103,7 @@ test "a bus runs the whole route if its battery lasts for a dead section both wa
     save(eva, "/disruptions/power", `{"dead_sections":["M"]}`)
     expect told(eva, 599) == [near(599), far(599, 1), "missing [R]"]
     expect told(eva, 600) == [
-      "0 to 4: ab up 600, bc up 600, cd down 300, de up 300, ef up 300; back [fe up 300, ed up 300, dc down 0, cb up 0, ba up 0]; 3000 m x 1",
+      "0 to 4: ab up 600, bc up 600, cd down 300, de up 300, ef up 300; back [fe up 300, ed up 300, dc down 0, cb up 0, ba up 0]; 3000 m x 1; [West]",
       "missing []",
     ]
   })
@@ -114,9 +114,9 @@ test "one battery has to last for as many rounds as the dispatcher asks" {
     save(eva, "/disruptions/power", `{"dead_sections":["M"]}`)
     expect told(eva, 599, min_rounds: 2) == [near(599), "missing [R, S, T]"]
     expect told(eva, 899, min_rounds: 2) == [near(899), far(899, 2), "missing [R]"]
-    expect told(eva, 900, min_rounds: 2) == [near(900), far(900, 3), "missing [R]"]
+    expect told(eva, 900, min_rounds: 2) == [near(900), far(900, 3, "West"), "missing [R]"]
     expect told(eva, 1_200, min_rounds: 2) == [
-      "0 to 4: ab up 1200, bc up 1200, cd down 900, de up 900, ef up 900; back [fe up 900, ed up 900, dc down 600, cb up 600, ba up 600]; 3000 m x 2",
+      "0 to 4: ab up 1200, bc up 1200, cd down 900, de up 900, ef up 900; back [fe up 900, ed up 900, dc down 600, cb up 600, ba up 600]; 3000 m x 2; [West]",
       "missing []",
     ]
   })
@@ -128,7 +128,7 @@ test "a short turn goes only as far as the bus can turn round" {
     expect told(eva, 0) == [near(0), "missing [R, S, T]"]
     add_turn(eva, "de/ed", is_wired: true)
     expect told(eva, 0) == [
-      "0 to 3: {wired("ab bc cd de", 0)}; back [{wired("ed dc cb ba", 0)}]; 2400 m",
+      "0 to 3: {wired("ab bc cd de", 0)}; back [{wired("ed dc cb ba", 0)}]; 2400 m; [West]",
       "missing [T]",
     ]
   })
@@ -147,7 +147,7 @@ test "a short turn may take a detour" {
     save(eva, "/disruptions/works", `{"closed_spans":["bc","ef"]}`)
     expect told(eva, 349) == ["missing [P, Q, R, S, T]"]
     expect told(eva, 350) == [
-      "0 to 3: ab up 350, (lane down 0), cd up 0, de up 0; back [{wired("ed dc cb ba", 0)}]; 2450 m x 1",
+      "0 to 3: ab up 350, (lane down 0), cd up 0, de up 0; back [{wired("ed dc cb ba", 0)}]; 2450 m x 1; []",
       "missing [Q, T]",
     ]
   })
@@ -157,11 +157,11 @@ test "a short turn begins under a live wire, and its way back serves no stops" {
   with_line(eva => {
     save(eva, "/disruptions/power", `{"dead_sections":["A"]}`)
     expect told(eva, 2_699) == ["missing [P, Q, R, S, T]"]
-    for (range_m, rounds) in [(2_700, 1), (1_000_000, 370)] {
+    for (range_m, rounds, depots) in [(2_700, 1, ""), (1_000_000, 370, "West")] {
       down = ["de", "ef", "fe", "ed", "dc", "cb", "ba", "ab", "bc"]
       legs = List.filled_by(9, at => "{down[at]} down {range_m - 300 * (at + 1)}")
       expect told(eva, range_m)[0]
-        == "2 to 4: cd up {range_m}, {legs[..2].join(", ")}; back [{legs[2..].join(", ")}]; 3000 m x {rounds}"
+        == "2 to 4: cd up {range_m}, {legs[..2].join(", ")}; back [{legs[2..].join(", ")}]; 3000 m x {rounds}; [{depots}]"
       expect told(eva, range_m)[1..] == ["missing [P, Q]"]
     }
   })
@@ -170,7 +170,7 @@ test "a short turn begins under a live wire, and its way back serves no stops" {
 test "a route that nothing touches is run whole, and a ring needs no way back" {
   with_line(eva => {
     expect told(eva, 0) == [
-      "0 to 4: {wired("ab bc cd de ef", 0)}; back [{wired("fe ed dc cb ba", 0)}]; 3000 m",
+      "0 to 4: {wired("ab bc cd de ef", 0)}; back [{wired("fe ed dc cb ba", 0)}]; 3000 m; [West]",
       "missing []",
     ]
 
@@ -180,7 +180,24 @@ test "a route that nothing touches is run whole, and a ring needs no way back" {
       `{"path":[{"span":"ab","stops":["P"]},{"span":"bc"},{"span":"cb"},{"span":"ba","stops":["V"]}]}`,
     )
     expect told(eva, 0, route: "Ring")
-      == ["0 to 3: {wired("ab bc cb ba", 0)}; back []; 1200 m", "missing []"]
+      == ["0 to 3: {wired("ab bc cb ba", 0)}; back []; 1200 m; [West]", "missing []"]
+  })
+}
+
+test "a short turn lists each depot that the bus can get to, in order of name" {
+  with_line(eva => {
+    for (depot, junction) in [("Yard", "e"), ("East", "f"), ("Works", "a")] {
+      save(eva, "/depots/{depot}", json.object().text("junction", junction).finish())
+    }
+
+    save(eva, "/disruptions/power", `{"dead_sections":["M"]}`)
+    save(eva, "/vehicle-types/A", `{"battery_range_m":300}`)
+    save(eva, "/vehicle-types/B", `{"battery_range_m":0}`)
+    reply = eva.get("/short-turns/Out")
+    expect reply.json_at("vehicle_types.0.short_turns.0.depots") == `["East","West","Works","Yard"]`
+    expect reply.json_at("vehicle_types.0.short_turns.1.depots") == `["East","Yard"]`
+    expect reply.json_at("vehicle_types.1")
+      == `{"vehicle_type":"B","short_turns":[{"from":0,"to":1,"legs":[{"span":"ab","street":"ab","is_detour":false,"poles":"up","battery_left_m":0},{"span":"bc","street":"bc","is_detour":false,"poles":"up","battery_left_m":0}],"way_back":[{"span":"cb","street":"cb","is_detour":true,"poles":"up","battery_left_m":0},{"span":"ba","street":"ba","is_detour":true,"poles":"up","battery_left_m":0}],"round_m":1200,"depots":["West","Works"],"is_best":true}],"missed_stops":["R","S","T"]}`
   })
 }
 
