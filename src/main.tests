@@ -24,6 +24,7 @@ test "a request does nothing if its token is ended while its body is on the way"
     ("engineer", "PUT", "/connections/ab/bc", `{"is_wired":false}`),
     ("dispatcher", "PUT", "/disruptions/works", `{"closed_streets":["Husova"]}`),
     ("dispatcher", "POST", "/diversions/preview", `{"closed_streets":["Husova"]}`),
+    ("dispatcher", "POST", "/short-turns/32/preview", `{"closed_streets":["Husova"]}`),
   )
   (ending, ending_path, ended) =
     each(("DELETE", "/accounts/3", 204), ("POST", "/accounts/3/token", 201))
@@ -90,6 +91,7 @@ test "nothing that a dispatcher may do changes the engineers' records" {
 
     outage = `{"closed_streets":["Husova"],"closed_spans":["dy"],"dead_sections":["East"]}`
     expect dan.post("/diversions/preview", outage).status() == 200
+    expect dan.post("/short-turns/32/preview", outage).status() == 200
     save(dan, "/disruptions/works", outage)
     save(dan, "/positions/3601", position("ab", "down", 500))
     expect dan.get("/diversions").status() == 200
@@ -124,11 +126,17 @@ fn set_up_company(name: Str) -> Customer {
   save(dispatcher, "/disruptions/works", `{"closed_streets":["Husova"]}`)
   _ = dispatcher.post("/diversions/preview", `{"dead_sections":["North"]}`)
   _ = dispatcher.get("/short-turns/32")
+  _ = dispatcher.post("/short-turns/32/preview", `{"dead_sections":["North"]}`)
   Customer {
     people: [engineer, dispatcher],
     staff: [admin()],
     staff_only: ["/accounts/*"],
-    refused: [(dispatcher, "POST PUT DELETE /* except /disruptions/* /positions/* /diversions/*")],
+    refused: [
+      (
+        dispatcher,
+        "POST PUT DELETE /* except /disruptions/* /positions/* /diversions/* /short-turns/*",
+      ),
+    ],
   }
 }
 

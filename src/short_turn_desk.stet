@@ -18,6 +18,7 @@ pub fn add_routes(edit router: access.Router) {
   // A long route in a large city can take longer than a request usually may.
   router.with(http.Options { slow: :finish }, group => {
     group.read("GET /short-turns/:route", show_short_turns)
+    group.read("POST /short-turns/:route/preview", preview)
   })
 }
 
@@ -60,5 +61,23 @@ fn show_short_turns(
   preferences: Preferences,
 ) -> Report {
   records = db.snapshot(tx => Records.load(edit tx, route))
+  answer(request, records, preferences)
+}
+
+// Answers as if this outage were in force as well as the others.
+fn preview(
+  _: Dispatcher,
+  request: http.Request,
+  route: Name,
+  preferences: Preferences,
+  planned: Outage,
+) -> Report {
+  var records = db.snapshot(tx => {
+    loaded = Records.load(edit tx, route)
+    planned.check_names(edit tx)
+    loaded
+  })
+
+  records.outage.add(planned)
   answer(request, records, preferences)
 }

@@ -1,5 +1,6 @@
 import json
 import keys
+import tasks
 import server/scenarios { TestClient, anonymous }
 import ./scenes { add_account, add_span, save, with_server }
 import ./short_turn_reports { ShortTurn }
@@ -42,11 +43,14 @@ fn add_turn(eva: TestClient, pair: Str, is_wired: Bool) {
   save(eva, "/connections/{pair}", json.object().put("is_wired", is_wired).finish())
 }
 
-// What a bus with this range is told: a line for each short turn, and then the missed stops.
+// What a bus with this range is told: a line for each short turn, and then the missed stops. A
+// report and a preview have to agree on it.
 fn told(eva: TestClient, range_m: Int, min_rounds: Int = 1, route: Str = "Out") -> List<Text> {
   save(eva, "/vehicle-types/T", json.object().int("battery_range_m", range_m).finish())
   query = if min_rounds == 1 { "" } else { "?min_rounds={min_rounds}" }
   reply = eva.get("/short-turns/{route}{query}")
+  expect eva.post("/short-turns/{route}/preview{query}", `{"closed_spans":[]}`).body == reply.body
+
   report = json.decode<Report>(reply.body)
   [advice] = report.vehicle_types else panic("there's one type")
   expect report.route == route and advice.vehicle_type == "T"
@@ -201,14 +205,77 @@ test "a short turn lists each depot that the bus can get to, in order of name" {
   })
 }
 
-test "a bad number of rounds, an unknown route and a stranger are refused" {
+const closing_dc: Str = `{"closed_spans":["dc"]}`
+
+test "a dispatcher's preview adds to the disruptions in force, and saves nothing" {
+  with_line(eva => {
+    dan = add_account("dan", "dispatcher")
+    for range_m in [0, 299, 300] {
+      save(eva, "/vehicle-types/{range_m}", json.object().int("battery_range_m", range_m).finish())
+    }
+
+    save(dan, "/disruptions/works", `{"closed_spans":["cd"]}`)
+    paths = ["/disruptions", "/short-turns/Out"]
+    before = paths.map(path => dan.get(path).body)
+    previewed = dan.post("/short-turns/Out/preview", closing_dc)
+    expect paths.map(path => dan.get(path).body) == before
+
+    types = json.decode<Report>(previewed.body).vehicle_types
+    expect types.map(advice => advice.short_turns.map(turn => line_for(turn)).join(" and "))
+      == ["{near(0)}", "{near(299)}", "{near(300)} and {far(300, 1)}"]
+
+    // With dc open, a bus on the far side could still get to its depot.
+    expect previewed.body != before[1]
+    save(dan, "/disruptions/more", closing_dc)
+    expect dan.get("/short-turns/Out").body == previewed.body
+  })
+}
+
+test "short turns that race a change see all of it or none" {
+  with_line(eva => {
+    dan = add_account("dan", "dispatcher")
+    save(eva, "/vehicle-types/T", `{"battery_range_m":600}`)
+    save(dan, "/disruptions/works", `{"closed_spans":["cd","dc"]}`)
+    before = dan.get("/short-turns/Out").body
+    bodies = tasks.map_index(4, who => {
+      if who == 1 { save(eva, "/disruptions/works", `{"dead_sections":["M"]}`) }
+      dan.get("/short-turns/Out").body
+    })
+
+    after = dan.get("/short-turns/Out").body
+    expect before != after and bodies.all(body => body == before or body == after)
+  })
+}
+
+// An answer that went on without its disruptions would send buses into a closed street.
+test "whatever fails, a dispatcher gets all of the short turns or none" {
+  set_time_limit(120s)
+  with_line(eva => {
+    save(eva, "/vehicle-types/T", `{"battery_range_m":300}`)
+    save(eva, "/disruptions/works", `{"closed_spans":["cd","dc"]}`)
+    whole = eva.get("/short-turns/Out")
+    expect whole.json_at("vehicle_types.0.missed_stops") == `["R"]`
+
+    reply = simulate(() => eva.get("/short-turns/Out"))
+    if reply.end is :status(status) {
+      expect status >= 500 or (status == 200 and reply.body == whole.body)
+    }
+  })
+}
+
+test "a bad number of rounds, an unknown route or span, and a stranger are refused" {
   with_line(eva => {
     for rounds in ["0", "101", "two", "", "1.5", "-1"] {
       expect eva.get("/short-turns/Out?min_rounds={rounds}").status() == 400
+      expect eva.post("/short-turns/Out/preview?min_rounds={rounds}", closing_dc).status() == 400
     }
 
     expect eva.get("/short-turns/Out?min_rounds=100").body == `{"route":"Out","vehicle_types":[]}`
     expect eva.get("/short-turns/In").status() == 404
+    expect eva.post("/short-turns/In/preview", closing_dc).status() == 404
+    expect eva.post("/short-turns/Out/preview", `{"closed_spans":["zz"]}`).status() == 409
+    expect eva.post("/short-turns/Out/preview", `{"closed_span":["dc"]}`).status() == 400
     expect anonymous().get("/short-turns/Out").status() == 401
+    expect anonymous().post("/short-turns/Out/preview", closing_dc).status() == 401
   })
 }
