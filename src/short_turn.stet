@@ -20,7 +20,7 @@ pub fn Round.battery_use(self) -> Int {
 }
 
 // The best short turn, the best wholly before it and the best wholly after it, in the route's
-// order. Each of the three searches has this much patience.
+// order. The three searches share this patience, and most of it goes to the first.
 pub fn find_all(
   streets: Streets,
   hops: Hops,
@@ -29,9 +29,9 @@ pub fn find_all(
   patience: Size,
 ) -> List<Round> {
   whole = Bounds { first: 0, until: hops.route.size, battery_m: range_m / min_rounds }
-  best = find(streets, hops, whole, range_m, patience) else return []
-  before = find(streets, hops, Bounds { ..whole, until: best.from }, range_m, patience)
-  after = find(streets, hops, Bounds { ..whole, first: best.to + 1 }, range_m, patience)
+  best = find(streets, hops, whole, range_m, patience / 6 * 4) else return []
+  before = find(streets, hops, Bounds { ..whole, until: best.from }, range_m, patience / 6)
+  after = find(streets, hops, Bounds { ..whole, first: best.to + 1 }, range_m, patience / 6)
 
   var found = List<Round>()
   if before is some(earlier) { found.push(earlier) }

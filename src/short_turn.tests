@@ -41,7 +41,7 @@ fn checked(
   hops = Hops.of(streets, route, range_m / min_rounds + range_m % 3)
   found = find_all(streets, hops, range_m, min_rounds, patience)
   whole = Bounds { first: 0, until: route.size, battery_m: range_m / min_rounds }
-  main = find(streets, hops, whole, range_m, patience)
+  main = find(streets, hops, whole, range_m, patience / 6 * 4)
   parts: List<(Int, Int)> = match main {
     some(turn) => [(0, turn.from), (0, route.size), (turn.to + 1, route.size)]
     none => [(0, route.size)]
@@ -157,7 +157,7 @@ test "a battery is shared among a hundred dead spans so as to serve the most sto
   hops = Hops.of(streets, route, 30_000)
   for range_m in [0, 1_000, 12_000, 30_000] {
     most = least.keys().filter(served => least[served] <= range_m).max() else panic("none is free")
-    [turn] = find_all(streets, hops, range_m, 1, patience: 10_000_000) else panic("there's one")
+    [turn] = find_all(streets, hops, range_m, 1, patience: 15_000_000) else panic("there's one")
     (stops, used_m, _, _) = checked_rank(spans, route, range_m, turn)
     expect turn.is_best and -stops == most + 2 and used_m == least[most]
   }

@@ -32,10 +32,9 @@ pub data ShortTurn is Json {
   is_best: Bool,
 }
 
-// How many ways one search may weigh before it settles for what it has, and all of a report's
-// searches between them. Each type has three.
-const search_patience = 300_000_000
-const report_patience = 3_000_000_000
+// How many ways a report's searches may weigh between them, before they settle for what they have.
+// This keeps it within a request's time.
+const report_patience = 1_500_000_000
 
 pub fn report(
   wires: Wires,
@@ -73,7 +72,7 @@ fn rounds_by_type(
   streets = Streets.of(wires.spans)
   longest_m = types.map(vehicle_type => vehicle_type.battery_range_m).max() else return []
   hops = Hops.of(streets, path, longest_m / min_rounds)
-  patience = min(search_patience, report_patience / (3 * types.size))
+  patience = report_patience / types.size
   types.map(vehicle_type => {
     short_turn.find_all(streets, hops, vehicle_type.battery_range_m, min_rounds, patience)
   })

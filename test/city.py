@@ -104,9 +104,6 @@ DEPOT = "0.2"
 vehicles = {str(number): rng.choice(list(RANGES)) for number in range(300)}
 positions = {name: rng.choice(list(spans)) for name in vehicles}
 turns = {name: [] for name in spans}
-for pair, connection in connections.items():
-    first, second = pair.split("/")
-    turns[first].append((second, connection["is_wired"]))
 
 
 def is_closed(name, outage):
@@ -179,9 +176,9 @@ def check_way_out(trip, outage):
         assert used_m == least_to_get_out(legs[0]["span"], outage)
 
 
-def check_trip(route, range_m, trip, outage):
+def check_legs(legs, range_m, outage):
     battery_m, last = range_m, None
-    for leg in trip["legs"] + trip["way_out"]:
+    for leg in legs:
         span = spans[leg["span"]]
         assert span["street"] not in outage.get("closed_streets", [])
         assert leg["span"] not in outage.get("closed_spans", [])
@@ -195,6 +192,9 @@ def check_trip(route, range_m, trip, outage):
         assert leg["battery_left_m"] == battery_m >= 0
         last = leg
 
+
+def check_trip(route, range_m, trip, outage):
+    check_legs(trip["legs"] + trip["way_out"], range_m, outage)
     check_way_out(trip, outage)
     driven = [leg["span"] for leg in trip["legs"]]
     path = [stretch["span"] for stretch in route["path"]]
@@ -226,6 +226,10 @@ def check_outage(title, outage, stop_worth_m):
 
 
 def record_city():
+    for pair, connection in connections.items():
+        first, second = pair.split("/")
+        turns[first].append((second, connection["is_wired"]))
+
     for kind, field in [("streets", "street"), ("sections", "section"), ("junctions", "to_junction")]:
         save_all(kind, {span[field]: None for span in spans.values() if span[field]})
     save_all("spans", spans)
