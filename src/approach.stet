@@ -2,6 +2,7 @@
 // as in reach.stet, but it also weighs a drive's length, and a drive has at least one leg.
 import ./driving { Leg, Poles, Span }
 import ./reach { Arrival, Entrance }
+import ./safety { Drive }
 
 // Of two drives, the cheaper uses less battery, or else is shorter.
 pub data Cost { battery_m: Int = 0, length_m: Int = 0 }
@@ -59,9 +60,15 @@ pub fn Streets.approaches(
 // The legs of the cheapest drive to the goal, for a bus that has just driven this one. Knowing its
 // cost keeps the search to the streets nearby.
 pub fn Streets.drive(self, arrived: Leg, goal: Arrival, cost: Cost) -> List<Leg> {
+  claim result.size > 0 and Arrival.of(result[result.size - 1]) == goal
+  claim Drive { legs: [arrived] + result }.keeps_the_rules(@spans)
+
   approaches = @approaches(goal, cost.battery_m, cost.length_m)
   var legs = List<Leg>(), last = arrived
   loop {
+    invariant Drive { legs: [arrived] + legs }.keeps_the_rules(@spans)
+    invariant last == ([arrived] + legs)[legs.size]
+
     last = approaches.next_leg(@spans, last, goal)
       else panic("a bus that can afford the cheapest drive has a leg of it to drive")
     legs.push(last)
@@ -70,6 +77,8 @@ pub fn Streets.drive(self, arrived: Leg, goal: Arrival, cost: Cost) -> List<Leg>
 }
 
 fn Approaches.next_leg(self, spans: [Span], last: Leg, goal: Arrival) -> Leg? {
+  claim if result is some(leg) { safety.follows(spans, last, leg) }
+
   cost = try @cost_from(Arrival.of(last))
   for turn in spans[last.span].turns {
     for poles in Poles.all {

@@ -144,8 +144,14 @@ fn describe(wires: Wires, path: [Stretch], found: Found, onward: [driving.Leg]) 
     added_m: driven_m - route_m,
     is_best,
     legs: steps.map(step => describe_step(wires, step)),
-    way_out: onward.map(leg => describe_step(wires, Step { leg, stretch: none })),
+    way_out: describe_detour(wires, onward),
   }
+}
+
+pub fn describe_detour(wires: Wires, legs: [driving.Leg]) -> List<Leg> {
+  claim shows_detour(wires, legs, result)
+
+  legs.map(leg => describe_step(wires, Step { leg, stretch: none }))
 }
 
 pub fn describe_step(wires: Wires, step: Step) -> Leg {
@@ -200,7 +206,7 @@ spec fn is_report_on(wires: Wires, route: Route, types: [VehicleType], sent: Rou
     }
 }
 
-spec fn is_path_of(wires: Wires, route: Route, path: [Stretch]) -> Bool {
+pub spec fn is_path_of(wires: Wires, route: Route, path: [Stretch]) -> Bool {
   path.size == route.path.size and every at, stretch in path {
     stretch.span < wires.records.size
       and wires.records[stretch.span].name == route.path[at].span
@@ -247,12 +253,12 @@ spec fn shows_way_out(wires: Wires, arrived: driving.Leg, shown: [Leg]) -> Bool 
   }
 }
 
-spec fn shows_detour(wires: Wires, driven: [driving.Leg], shown: [Leg]) -> Bool {
+pub spec fn shows_detour(wires: Wires, driven: [driving.Leg], shown: [Leg]) -> Bool {
   shown.size == driven.size
     and every at, leg in driven { shows_step(wires, Step { leg, stretch: none }, shown[at]) }
 }
 
-spec fn shows_step(wires: Wires, step: Step, leg: Leg) -> Bool {
+pub spec fn shows_step(wires: Wires, step: Step, leg: Leg) -> Bool {
   wires.records.get(step.leg.span) is some(record)
     and leg.span == record.name
     and leg.street == record.fields.value.street
@@ -261,12 +267,12 @@ spec fn shows_step(wires: Wires, step: Step, leg: Leg) -> Bool {
     and leg.battery_left_m == step.leg.battery_m
 }
 
-spec fn length_of(wires: Wires, span: Int) -> Int {
+pub spec fn length_of(wires: Wires, span: Int) -> Int {
   if 0 <= span < wires.spans.size { wires.spans[span].length_m } else { 0 }
 }
 
 // They're in the route's order, and a stop is there as many times as it's missed.
-spec fn stops_not_served(path: [Stretch], steps: [Step]) -> List<Text> {
+pub spec fn stops_not_served(path: [Stretch], steps: [Step]) -> List<Text> {
   last = path.last() else return []
   earlier = stops_not_served(path[..path.size - 1], steps)
   if is_served(path.size - 1, steps) { earlier } else { earlier + last.stops }

@@ -2,8 +2,10 @@
 import ./approach { Streets }
 import ./diversion { Step }
 import ./driving { Leg, Range }
-import ./hops { Hops }
+import ./hops { Hops, Visit }
 import ./planning { Bounds, Plan }
+import ./round_rules
+import ./safety { Drive }
 
 // How many rounds one battery has to last.
 pub type MinRounds = Int where 1 <= it <= 100
@@ -28,6 +30,8 @@ pub fn find_all(
   min_rounds: MinRounds,
   patience: Size,
 ) -> List<Round> {
+  claim round_rules.are_offered(streets.spans, hops.route, range_m, min_rounds, result)
+
   whole = Bounds { first: 0, until: hops.route.size, battery_m: range_m / min_rounds }
   best = find(streets, hops, whole, range_m, patience / 6 * 4) else return []
   before = find(streets, hops, Bounds { ..whole, until: best.from }, range_m, patience / 6)
@@ -41,23 +45,50 @@ pub fn find_all(
 }
 
 fn find(streets: Streets, hops: Hops, bounds: Bounds, range_m: Range, patience: Size) -> Round? {
-  drive(streets, hops, try planning.best_plan(streets.spans, hops, bounds, patience), range_m)
+  claim if result is some(round) {
+    round_rules.is_round(streets.spans, hops.route, range_m, round) and keeps_to(bounds, round)
+  }
+
+  plan = try planning.best_plan(streets.spans, hops, bounds, patience)
+  round = drive(streets, hops, plan, range_m)
+  has_stops = [round.from, round.to].all(at => not hops.route[at].stops.is_empty())
+  is_within = bounds.first <= round.from < round.to < bounds.until
+  if not (has_stops and is_within and round.battery_use() <= bounds.battery_m) {
+    panic("a plan goes from one stop to a later one, and keeps to its bounds")
+  }
+
+  round
+}
+
+spec fn keeps_to(bounds: Bounds, round: Round) -> Bool {
+  bounds.first <= round.from
+    and round.to < bounds.until
+    and round_rules.battery_use(round_rules.legs_of(round)) <= bounds.battery_m
 }
 
 fn drive(streets: Streets, hops: Hops, plan: Plan, range_m: Range) -> Round {
+  require every index in 1..plan.visits.size { plan.visits[index - 1].at < plan.visits[index].at }
+  require plan.visits[0].poles == :up
+  claim round_rules.serves(hops.route, result.from, result.to, result.steps)
+  claim round_rules.is_circuit(streets.spans, range_m, round_rules.legs_of(result))
+
   (start, end) = (plan.visits[0], plan.visits[plan.visits.size - 1])
   first = Leg { span: hops.route[start.at].span, poles: :up, battery_m: range_m }
   var steps: List<Step> = [Step { leg: first, stretch: start.at }]
   for index in 1..plan.visits.size {
+    invariant round_rules.serves(hops.route, start.at, plan.visits[index - 1].at, steps)
+    invariant Drive { legs: steps.map(step => step.leg) }.keeps_the_rules(streets.spans)
+    invariant steps[0].leg == first
+
     visit = plan.visits[index]
-    cost = hops.cost(plan.visits[index - 1], visit) else panic("a plan takes only known hops")
-    legs = streets.drive(steps[steps.size - 1].leg, visit.arrival(hops.route), cost)
-    for leg in legs[..legs.size - 1] { steps.push(Step { leg, stretch: none }) }
-    steps.push(Step { leg: legs[legs.size - 1], stretch: visit.at })
+    legs = hop(streets, hops, steps[steps.size - 1].leg, plan.visits[index - 1], visit)
+    steps.append(List.filled_by(legs.size, at => Step {
+      leg: legs[at],
+      stretch: if at == legs.size - 1 { visit.at } else { none },
+    }))
   }
 
-  cost = hops.cost(end, start) else panic("a plan takes only known hops")
-  back = streets.drive(steps[steps.size - 1].leg, start.arrival(hops.route), cost)
+  back = hop(streets, hops, steps[steps.size - 1].leg, end, start)
   Round {
     from: start.at,
     to: end.at,
@@ -65,4 +96,9 @@ fn drive(streets: Streets, hops: Hops, plan: Plan, range_m: Range) -> Round {
     way_back: back[..back.size - 1],
     is_best: plan.is_best,
   }
+}
+
+fn hop(streets: Streets, hops: Hops, arrived: Leg, from: Visit, to: Visit) -> List<Leg> {
+  cost = hops.cost(from, to) else panic("a plan takes only known hops")
+  streets.drive(arrived, to.arrival(hops.route), cost)
 }

@@ -44,13 +44,33 @@ fn Records.load(edit tx: Tx, route: Name) -> Records {
   }
 }
 
+// Whether this is a true report on these records, with this outage in force.
+spec fn Records.is_answer(self, outage: Outage, min_rounds: Int, sent: Report) -> Bool {
+  any today: Wires {
+    today.are_of(@spans, @connections, @depots.map(depot => depot.junction), outage)
+      and short_turn_reports.is_report_on(today, @route, @vehicle_types, @depots, min_rounds, sent)
+  }
+}
+
+spec fn Records.is_preview(self, planned: Outage, min_rounds: Int, sent: Report) -> Bool {
+  any both: Outage {
+    both.is_sum_of(@outage, planned) and @is_answer(both, min_rounds, sent)
+  }
+}
+
 fn Records.report(self, min_rounds: MinRounds) -> Report {
+  claim @is_answer(@outage, min_rounds, result)
+
   today = Wires.of(@spans, @connections, @depots.map(depot => depot.junction), @outage)
   short_turn_reports.report(today, @route, @vehicle_types, @depots, min_rounds)
 }
 
 // This runs after the snapshot has ended, so that it holds neither a connection nor the core.
 fn answer(request: http.Request, records: Records, preferences: Preferences) -> Report {
+  claim if succeeds {
+    records.is_answer(records.outage, preferences.min_rounds, result)
+  }
+
   request.compute(() => records.report(preferences.min_rounds))
 }
 
@@ -60,6 +80,12 @@ fn show_short_turns(
   route: Name,
   preferences: Preferences,
 ) -> Report {
+  claim if succeeds {
+    any Records.load(_, asked) returned loaded {
+      asked == route and loaded.is_answer(loaded.outage, preferences.min_rounds, result)
+    }
+  }
+
   records = db.snapshot(tx => Records.load(edit tx, route))
   answer(request, records, preferences)
 }
@@ -72,6 +98,12 @@ fn preview(
   preferences: Preferences,
   planned: Outage,
 ) -> Report {
+  claim if succeeds {
+    any Records.load(_, asked) returned loaded {
+      asked == route and loaded.is_preview(planned, preferences.min_rounds, result)
+    }
+  }
+
   var records = db.snapshot(tx => {
     loaded = Records.load(edit tx, route)
     planned.check_names(edit tx)
