@@ -4,8 +4,9 @@
 // cheapest drive. That doesn't depend on the vehicle type, and so all of them share this table.
 import ./approach { Cost, Streets }
 import ./diversion { Stretch }
-import ./driving { Poles, Range }
+import ./driving { Poles, Range, Span }
 import ./reach { Arrival }
+import ./safety { Drive }
 
 // A stretch of the route, served with the poles this way.
 pub data Visit { at: Size, poles: Poles }
@@ -19,19 +20,53 @@ pub fn Visit.arrival(self, route: [Stretch]) -> Arrival {
 
 pub type Hops {
   pub readonly route: List<Stretch>,
+  pub readonly battery_m: Range,  // Hops that use more are left out.
   pub readonly visits: List<Visit>,
   costs: List<List<Cost?>>,   // To each visit, from each visit.
   sources: List<List<Size>>,  // For each visit, the earlier ones that it's worth hopping from.
 }
 
-// Leaves out hops that use more than this battery.
+// They were worked out for these spans, and leave out no hop that the battery lasts for.
+pub spec fn Hops.are_on(self, spans: [Span]) -> Bool {
+  @costs.size == 2 * @route.size and every index, row in @costs {
+    is_row(spans, @route, arrival_at(@route, index), @battery_m, row)
+  }
+}
+
+spec fn is_row(
+  spans: [Span],
+  route: [Stretch],
+  goal: Arrival,
+  battery_m: Int,
+  row: [Cost?],
+) -> Bool {
+  row.size == 2 * route.size and every from, cost in row {
+    approach.misses_none(spans, arrival_at(route, from), goal, battery_m, cost)
+  }
+}
+
+spec fn arrival_at(route: [Stretch], index: Int) -> Arrival {
+  Arrival {
+    span: route.get(index / 2)?.span else 0,
+    poles: if index % 2 == 0 { :up } else { :down },
+  }
+}
+
 pub fn Hops.of(streets: Streets, route: [Stretch], battery_m: Range) -> Hops {
+  claim result.route == route and result.battery_m == battery_m and result.are_on(streets.spans)
+
   visits =
     List.filled_by(2 * route.size, index => Visit { at: index / 2, poles: Poles.all[index % 2] })
 
   // A route may use a span many times, and one search does for all of them.
   var costs = List<List<Cost?>>(), rows = Map<Arrival, Size>()
   for index, visit in visits {
+    invariant costs.size == index and every done, row in costs {
+      is_row(streets.spans, route, arrival_at(route, done), battery_m, row)
+    }
+
+    invariant every arrival, first in rows { first < index and arrival_at(route, first) == arrival }
+
     row = rows.get_or_insert(visit.arrival(route), index)
     if row < index {
       costs.push(costs[row])
@@ -42,7 +77,7 @@ pub fn Hops.of(streets: Streets, route: [Stretch], battery_m: Range) -> Hops {
   }
 
   sources = visits.map(visit => useful_sources(route, costs, visit))
-  Hops { route, visits, costs, sources }
+  Hops { route, battery_m, visits, costs, sources }
 }
 
 // No best short turn hops past a stop that it could serve on the way for no more battery.
@@ -65,6 +100,25 @@ fn useful_sources(route: [Stretch], costs: [List<Cost?>], to: Visit) -> List<Siz
 }
 
 // This includes driving the span that it hops to.
-pub fn Hops.cost(self, from: Visit, to: Visit) -> Cost? { @costs[to.index()][from.index()] }
+pub fn Hops.cost(self, from: Visit, to: Visit) -> Cost? {
+  claim result == @noted(from, to)
+
+  @costs[to.index()][from.index()]
+}
+
+pub spec fn Hops.noted(self, from: Visit, to: Visit) -> Cost? {
+  row = try @costs.get(2 * to.at + Int(to.poles))
+  try row.get(2 * from.at + Int(from.poles))
+}
+
+pub proof fn Hops.has_hop(self, spans: [Span], from: Visit, to: Visit, drive: Drive) {
+  require @are_on(spans) and from.at < @route.size and to.at < @route.size
+  require approach.goes_between(spans, drive, from.arrival(@route), to.arrival(@route))
+  require approach.drain(drive) <= @battery_m
+  claim @noted(from, to) is some(cost) and cost.battery_m <= approach.drain(drive)
+
+  prove arrival_at(@route, 2 * from.at + Int(from.poles)) == from.arrival(@route)
+  prove arrival_at(@route, 2 * to.at + Int(to.poles)) == to.arrival(@route)
+}
 
 pub fn Hops.sources_of(self, to: Visit) -> [Size] { @sources[to.index()] }

@@ -21,6 +21,8 @@ const widths = [2, 16, 128, 1_024]
 // Returns a plan if there's any. It's the best, unless that means weighing more ways than its
 // `patience`. With none at all, it makes just the first pass from one start.
 pub fn best_plan(spans: [Span], hops: Hops, bounds: Bounds, patience: Size) -> Plan? {
+  claim if result is none { has_no_pair(hops, bounds) }
+
   var starts = starts_within(hops, bounds)
   if starts.is_empty() { return none }
 
@@ -33,6 +35,29 @@ pub fn best_plan(spans: [Span], hops: Hops, bounds: Bounds, patience: Size) -> P
   Plan { visits: best.visits, is_best: starts.is_empty() }
 }
 
+// By the table, no bus can hop from a stop to a later one and back within these bounds.
+pub spec fn has_no_pair(hops: Hops, bounds: Bounds) -> Bool {
+  every at in bounds.first..bounds.until { leads_nowhere(hops, bounds, at) }
+}
+
+spec fn leads_nowhere(hops: Hops, bounds: Bounds, at: Size) -> Bool {
+  not has_stop(hops, at) or every end: Visit {
+    not (at < end.at < bounds.until
+      and has_stop(hops, end.at)
+      and is_affordable(hops, Visit { at, poles: :up }, end, bounds.battery_m))
+  }
+}
+
+spec fn has_stop(hops: Hops, at: Int) -> Bool {
+  hops.route.get(at) is some(stretch) and stretch.stops.size > 0
+}
+
+pub spec fn is_affordable(hops: Hops, start: Visit, end: Visit, battery_m: Int) -> Bool {
+  hops.noted(start, end) is some(out)
+    and hops.noted(end, start) is some(back)
+    and out.battery_m + back.battery_m <= battery_m
+}
+
 // ## Starts
 
 // No round from this visit serves more than `most_stops`.
@@ -40,8 +65,14 @@ data Start { visit: Visit, most_stops: Int }
 
 // The starts that have a round, and may have the best. The most promising come first.
 fn starts_within(hops: Hops, bounds: Bounds) -> List<Start> {
+  claim if result.is_empty() { has_no_pair(hops, bounds) }
+
   var starts = List<Start>()
   for at in bounds.first..bounds.until {
+    invariant if starts.is_empty() {
+      every done in bounds.first..at { leads_nowhere(hops, bounds, done) }
+    }
+
     visit = Visit { at, poles: :up }
     stops = hops.route[at].stops.size
     if stops == 0 or starts.any(earlier => outdoes(hops, earlier.visit, visit)) { continue }
@@ -60,15 +91,38 @@ fn outdoes(hops: Hops, earlier: Visit, later: Visit) -> Bool {
 }
 
 // For each stretch, the stops on it if a round from this start can go on to serve them.
-fn stops_within_reach(hops: Hops, bounds: Bounds, start: Visit) -> List<Int> {
-  List.filled_by(bounds.until, at => {
-    is_within = at > start.at
-      and Poles.all.any(poles => has_round(hops, start, Visit { at, poles }, bounds.battery_m))
-    if is_within { hops.route[at].stops.size } else { 0 }
-  })
+fn stops_within_reach(hops: Hops, bounds: Bounds, start: Visit) -> List<Size> {
+  claim result.size == bounds.until and every end: Visit {
+    if start.at < end.at < bounds.until
+        and has_stop(hops, end.at)
+        and is_affordable(hops, start, end, bounds.battery_m) {
+      result[end.at] > 0
+    }
+  }
+
+  var stops = List<Size>.filled(bounds.until, 0)
+  for at in start.at + 1..bounds.until {
+    invariant stops.size == bounds.until and every end: Visit {
+      if start.at < end.at < at
+          and has_stop(hops, end.at)
+          and is_affordable(hops, start, end, bounds.battery_m) {
+        stops[end.at] > 0
+      }
+    }
+
+    for poles in Poles.all {
+      if has_round(hops, start, Visit { at, poles }, bounds.battery_m) {
+        stops[at] = hops.route[at].stops.size
+      }
+    }
+  }
+
+  stops
 }
 
 fn has_round(hops: Hops, start: Visit, visit: Visit, battery_m: Range) -> Bool {
+  claim result == is_affordable(hops, start, visit, battery_m)
+
   hops.cost(visit, start) is some(back)
     and hops.cost(start, visit) is some(out)
     and out.battery_m + back.battery_m <= battery_m

@@ -5,7 +5,8 @@ import ./driving { Leg, Span }
 import ./safety { Drive }
 import ./short_turn { Round }
 
-// A type has up to three short turns, and each lies wholly before the next.
+// A type has up to three short turns, and each lies wholly before the next. It has none only if
+// there's none.
 pub spec fn are_offered(
   spans: [Span],
   route: [Stretch],
@@ -16,6 +17,8 @@ pub spec fn are_offered(
   rounds.size <= 3
     and (every round in rounds { is_short_turn(spans, route, range_m, min_rounds, round) })
     and (every at in 1..rounds.size { rounds[at - 1].to < rounds[at].from })
+    and (rounds.size > 0
+      or every round: Round { not is_short_turn(spans, route, range_m, min_rounds, round) })
 }
 
 pub spec fn is_short_turn(

@@ -1,7 +1,7 @@
 // Finds the rounds that a bus can drive again and again along parts of a route.
 import ./approach { Streets }
 import ./diversion { Step }
-import ./driving { Leg, Range }
+import ./driving { Leg, Range, Span }
 import ./hops { Hops, Visit }
 import ./planning { Bounds, Plan }
 import ./round_rules
@@ -30,6 +30,7 @@ pub fn find_all(
   min_rounds: MinRounds,
   patience: Size,
 ) -> List<Round> {
+  proved require hops.are_on(streets.spans) and range_m / min_rounds <= hops.battery_m
   claim round_rules.are_offered(streets.spans, hops.route, range_m, min_rounds, result)
 
   whole = Bounds { first: 0, until: hops.route.size, battery_m: range_m / min_rounds }
@@ -45,8 +46,24 @@ pub fn find_all(
 }
 
 fn find(streets: Streets, hops: Hops, bounds: Bounds, range_m: Range, patience: Size) -> Round? {
+  proved require hops.are_on(streets.spans) and bounds.battery_m <= hops.battery_m
+  claim if result is none {
+    every round: Round {
+      not (round_rules.is_round(streets.spans, hops.route, range_m, round)
+        and keeps_to(bounds, round))
+    }
+  }
+
   claim if result is some(round) {
     round_rules.is_round(streets.spans, hops.route, range_m, round) and keeps_to(bounds, round)
+  }
+
+  prove every round: Round {
+    if round_rules.is_round(streets.spans, hops.route, range_m, round) and keeps_to(bounds, round) {
+      not planning.has_no_pair(hops, bounds)
+    }
+  } by {
+    round_is_a_pair(streets.spans, hops, bounds, range_m, round)
   }
 
   plan = try planning.best_plan(streets.spans, hops, bounds, patience)
@@ -64,6 +81,22 @@ spec fn keeps_to(bounds: Bounds, round: Round) -> Bool {
   bounds.first <= round.from
     and round.to < bounds.until
     and round_rules.battery_use(round_rules.legs_of(round)) <= bounds.battery_m
+}
+
+// A round is one drive from its first stop to its last, and another back, and the table has both.
+proof fn round_is_a_pair(spans: [Span], hops: Hops, bounds: Bounds, range_m: Range, round: Round) {
+  require hops.are_on(spans) and bounds.battery_m <= hops.battery_m
+  require round_rules.is_round(spans, hops.route, range_m, round) and keeps_to(bounds, round)
+  claim not planning.has_no_pair(hops, bounds)
+
+  spec legs = round_rules.legs_of(round)
+  spec last = round.steps.size - 1
+  spec start = Visit { at: round.from, poles: :up }
+  spec end = Visit { at: round.to, poles: legs[last].poles }
+  round_rules.battery_only_falls(spans, Drive { legs })
+  hops.has_hop(spans, start, end, Drive { legs: legs[..last + 1] })
+  hops.has_hop(spans, end, start, Drive { legs: legs[last..] + [round_rules.first_again(legs)] })
+  prove planning.is_affordable(hops, start, end, bounds.battery_m)
 }
 
 fn drive(streets: Streets, hops: Hops, plan: Plan, range_m: Range) -> Round {

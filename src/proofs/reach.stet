@@ -17,13 +17,13 @@ spec fn suffices(least: [Int?], leg: Leg, spare_m: Int) -> Bool {
 }
 
 // A bus may drive from one arrival to the other, if its battery lasts.
-spec fn is_move(spans: [Span], earlier: Arrival, later: Arrival) -> Bool {
+pub spec fn is_move(spans: [Span], earlier: Arrival, later: Arrival) -> Bool {
   earlier.span < spans.size and any turn in spans[earlier.span].turns {
     turn.to == later.span and may_take(spans, turn, earlier.poles, later.poles)
   }
 }
 
-spec fn may_take(spans: [Span], turn: Turn, before: Poles, after: Poles) -> Bool {
+pub spec fn may_take(spans: [Span], turn: Turn, before: Poles, after: Poles) -> Bool {
   turn.to < spans.size
     and not spans[turn.to].is_closed
     and (after == :down
@@ -31,13 +31,13 @@ spec fn may_take(spans: [Span], turn: Turn, before: Poles, after: Poles) -> Bool
         and if before == :up { turn.is_wired } else { spans[turn.to].can_raise_poles }))
 }
 
-spec fn used(spans: [Span], later: Arrival) -> Int {
+pub spec fn used(spans: [Span], later: Arrival) -> Int {
   if later.poles == :down and later.span < spans.size { spans[later.span].length_m } else { 0 }
 }
 
 // ## Entrances
 
-spec fn are_entrances_to(spans: [Span], to: Int, entrances: [Entrance]) -> Bool {
+pub spec fn are_entrances_to(spans: [Span], to: Int, entrances: [Entrance]) -> Bool {
   (every entrance in entrances { is_entrance_to(spans, to, entrance) })
     and every from in 0..spans.size {
       every turn in spans[from].turns {
