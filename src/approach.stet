@@ -130,7 +130,6 @@ fn Search.step_back(edit self, spans: [Span], entrances: [Entrance], later: Arri
   claim has_stepped_back(spans, @least, later, cost.battery_m)
 
   for done, entrance in entrances {
-    invariant only_improves(spans, old self, self)
     invariant every seen in entrances[..done] {
       has_offered(spans, @least, seen, :up, later, cost.battery_m)
         and has_offered(spans, @least, seen, :down, later, cost.battery_m)
@@ -152,7 +151,6 @@ pub fn Streets.drive(self, arrived: Leg, goal: Arrival, cost: Cost) -> List<Leg>
   approaches = @approaches(goal, cost.battery_m, cost.length_m)
   var legs = List<Leg>(), last = arrived
   loop {
-    invariant Drive { legs: [arrived] + legs }.keeps_the_rules(@spans)
     invariant last == ([arrived] + legs)[legs.size]
 
     last = approaches.next_leg(@spans, last, goal)

@@ -116,9 +116,6 @@ pub proof fn Hops.has_hop(self, spans: [Span], from: Visit, to: Visit, drive: Dr
   require approach.goes_between(spans, drive, from.arrival(@route), to.arrival(@route))
   require approach.drain(drive) <= @battery_m
   claim @noted(from, to) is some(cost) and cost.battery_m <= approach.drain(drive)
-
-  prove arrival_at(@route, 2 * from.at + Int(from.poles)) == from.arrival(@route)
-  prove arrival_at(@route, 2 * to.at + Int(to.poles)) == to.arrival(@route)
 }
 
 pub fn Hops.sources_of(self, to: Visit) -> [Size] { @sources[to.index()] }

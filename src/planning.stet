@@ -69,10 +69,6 @@ fn starts_within(hops: Hops, bounds: Bounds) -> List<Start> {
 
   var starts = List<Start>()
   for at in bounds.first..bounds.until {
-    invariant if starts.is_empty() {
-      every done in bounds.first..at { leads_nowhere(hops, bounds, done) }
-    }
-
     visit = Visit { at, poles: :up }
     stops = hops.route[at].stops.size
     if stops == 0 or starts.any(earlier => outdoes(hops, earlier.visit, visit)) { continue }
@@ -102,14 +98,6 @@ fn stops_within_reach(hops: Hops, bounds: Bounds, start: Visit) -> List<Size> {
 
   var stops = List<Size>.filled(bounds.until, 0)
   for at in start.at + 1..bounds.until {
-    invariant stops.size == bounds.until and every end: Visit {
-      if start.at < end.at < at
-          and has_stop(hops, end.at)
-          and is_affordable(hops, start, end, bounds.battery_m) {
-        stops[end.at] > 0
-      }
-    }
-
     for poles in Poles.all {
       if has_round(hops, start, Visit { at, poles }, bounds.battery_m) {
         stops[at] = hops.route[at].stops.size

@@ -119,8 +119,9 @@ proof fn laps_repeat(spans: [Span], range_m: Int, legs: [Leg], count: Int) {
     laps_repeat(spans, range_m, legs, count - 1)
     spec earlier = laps(legs, count - 1)
     spec later = earlier.map(leg => drained(leg, battery_use(legs)))
-    prove every leg in earlier { leg.battery_m >= battery_use(legs) }
     prove Drive { legs: later }.keeps_the_rules(spans)
+
+    // The bus joins the later laps just where the first one leaves it.
     prove later[0] == first_again(legs)
     prove Drive { legs: legs + later }.keeps_the_rules(spans)
   }
@@ -133,7 +134,4 @@ pub proof fn battery_only_falls(spans: [Span], drive: Drive) {
   }
 
   prove every at in 0..drive.legs.size { drive.legs[at].battery_m <= drive.legs[0].battery_m }
-  prove every back in 0..drive.legs.size {
-    drive.legs[drive.legs.size - 1 - back].battery_m >= drive.legs[drive.legs.size - 1].battery_m
-  }
 }

@@ -96,7 +96,6 @@ proof fn round_is_a_pair(spans: [Span], hops: Hops, bounds: Bounds, range_m: Ran
   round_rules.battery_only_falls(spans, Drive { legs })
   hops.has_hop(spans, start, end, Drive { legs: legs[..last + 1] })
   hops.has_hop(spans, end, start, Drive { legs: legs[last..] + [round_rules.first_again(legs)] })
-  prove planning.is_affordable(hops, start, end, bounds.battery_m)
 }
 
 fn drive(streets: Streets, hops: Hops, plan: Plan, range_m: Range) -> Round {
@@ -109,6 +108,7 @@ fn drive(streets: Streets, hops: Hops, plan: Plan, range_m: Range) -> Round {
   first = Leg { span: hops.route[start.at].span, poles: :up, battery_m: range_m }
   var steps: List<Step> = [Step { leg: first, stretch: start.at }]
   for index in 1..plan.visits.size {
+    // The steps so far are a drive that serves the route as far as the last visit.
     invariant round_rules.serves(hops.route, start.at, plan.visits[index - 1].at, steps)
     invariant Drive { legs: steps.map(step => step.leg) }.keeps_the_rules(streets.spans)
     invariant steps[0].leg == first

@@ -60,10 +60,6 @@ pub fn report(
 
   var vehicle_types = List<Advice>()
   for at, vehicle_type in types {
-    invariant vehicle_types.size == at and every done, advice in vehicle_types {
-      is_advice_for(wires, path, types[done], depots, min_rounds, advice)
-    }
-
     vehicle_types.push(advise(wires, path, vehicle_type, found[at], min_rounds, access))
   }
 

@@ -100,8 +100,6 @@ proof fn drive_is_found(spans: [Span], least: [Cost?], battery_m: Int, drive: Dr
     drive.legs[at].battery_m - drive.legs[drive.legs.size - 1].battery_m,
   )
 
-  prove reach.is_move(spans, Arrival.of(drive.legs[at]), Arrival.of(drive.legs[at + 1]))
-
   if at + 2 < drive.legs.size { drive_is_found(spans, least, battery_m, drive, at + 1) }
 }
 
