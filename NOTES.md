@@ -1,7 +1,10 @@
 # Notes
 
 ## Open questions about the spec
-None.
+- **What about a ring route that's recorded with its first span again at its end?** If that span has
+  a stop, the best short turn serves it twice. Its way back is then a whole lap with no stops served,
+  since it has to get to the start of that span. That follows the ticket. Recording the ring without
+  the repeat avoids it. The alternative is to let one round's last span be the next round's first.
 
 ## Rules that must always hold
 1. A vehicle without a battery is never sent along a dead or unwired span.
@@ -41,6 +44,9 @@ None.
 - Each type gets the best short turn, the best wholly before it and the best wholly after it.
 - A short turn's stops are counted by calls, so a stop that it serves twice counts twice. Its way
   back serves none, even those that it passes.
+- If the best short turn has `is_best` false, the other two are looked for before and after the one
+  that's shown. Each one's `is_best` is about its own search.
+- A preview of short turns on an unknown route gets 404, even if it also names an unknown span.
 - A short turn is offered even if no depot can be reached from it.
 - A way out may use all of the battery. It stops at the first span that's driven with the poles up,
   or at the first depot, and nothing is checked beyond there.

@@ -1,6 +1,6 @@
 # Trolleybus Diversion Desk
 
-An HTTP service on Postgres that finds diversions through one-way overhead wires. Engineers record the wires, and dispatchers record closures and power shutdowns. For each route that those touch, it finds a way for each vehicle type, with the stops missed and the distance added. It also lists the vehicles that are cut off from their depots. NOTES.md has the rules, and the decisions that the spec left open.
+An HTTP service on Postgres that finds diversions through one-way overhead wires. Engineers record the wires, and dispatchers record closures and power shutdowns. For each route that those touch, it finds a way for each vehicle type, with the stops missed and the distance added. It also lists the vehicles that are cut off from their depots, and finds short turns for buses that can't run a whole route. NOTES.md has the rules, and the decisions that the spec left open.
 
 ## Running it
 
@@ -51,14 +51,32 @@ Every request but `GET /healthz` needs a bearer token. The roles are `dispatcher
 |-|-|
 | `GET /diversions` | Reports on all of the disruptions in force, together |
 | `POST /diversions/preview` | The same, with one more disruption from the body. It saves nothing |
+| `GET /short-turns/:route` | Finds the parts of any one route that buses can shuttle along, with the disruptions in force |
+| `POST /short-turns/:route/preview` | The same, with one more disruption from the body. It saves nothing |
 | `POST /accounts`, `GET /accounts`, `DELETE /accounts/:id` | For admins. An account has a `name` and a `role` |
 | `POST /accounts/:id/token` | For admins. Gives the account a new token, and ends its last |
 
-An `outcome` is `keeps_route` (on the battery), `diverted` or `no_way`. `added_m` is negative if the trip is shorter than the route. Both reports take `?stop_worth_m=`, which is how many meters of detour one more stop is worth, from 1 to 100,000 (1,000 by default). `is_best` is false if there were too many ways to compare them all, which happens sooner when many routes and types are in one report. The trip is then as safe as any other, but there may be a better one.
+An `outcome` is `keeps_route` (on the battery), `diverted` or `no_way`. `added_m` is negative if the trip is shorter than the route. Both reports on diversions take `?stop_worth_m=`, which is how many meters of detour one more stop is worth, from 1 to 100,000 (1,000 by default). `is_best` is false if there were too many ways to compare them all, which happens sooner when many routes and types are in one report. The trip is then as safe as any other, but there may be a better one.
 
 A trip that ends with its poles down, on a dead or unwired span, has a `way_out`. That's the drive onward that uses the least battery to get the bus back on a live wire, or to the junction of any depot. Its legs are like the trip's, but count toward nothing else in it. It's empty if the trip ends with its poles up or at a depot. A trip with no way out is never proposed.
 
 Each route begins on a full battery, and the desk doesn't know which route follows which. So the way out needn't be the return route. To have both directions checked on one battery, record out and back as one route.
+
+### Short turns
+
+A short turn is a round that a bus drives again and again. One full battery has to last for `?min_rounds=` rounds, from 1 to 100 (1 by default). Each of the answer's `vehicle_types` has up to three `short_turns`, in the route's order: the one that serves the most stops, the best wholly before it and the best wholly after it. Its `missed_stops` are those that none of them serves.
+
+| Field | Is |
+|-|-|
+| `from`, `to` | The places in the route's `path` of its first and last span, counted from 0. Each has a stop |
+| `legs` | The first round's drive between those, from a full battery and with the poles up at first. It may have detours |
+| `way_back` | The drive on from there, until the bus can take the first span again with its poles up. It serves no stops, and may be empty |
+| `round_m` | The length of both together |
+| `rounds` | How many whole rounds a full battery lasts. It's left out if a round uses none |
+| `depots` | Those that the bus can still get to after `min_rounds` rounds, in order of name. There may be none |
+| `is_best` | False if there were too many ways to compare, which happens sooner with many vehicle types |
+
+### Records
 
 `PUT` saves or replaces a record, `DELETE` removes it, and anyone who's signed in can list them, as in `GET /spans`.
 
@@ -99,29 +117,42 @@ These hold for every report and every preview, of the records that it read. A pr
 **Vehicles** (src/cut_off.stet)
 - A vehicle that has a position is listed as cut off just when no drive from there, by the same rules of the wires and the battery, gets to its depot (6).
 
+**Short turns** (src/round_rules.stet and src/short_turn_reports.stet)
+- Every vehicle type gets up to three, each wholly before the next. It gets none only if there's none for its range and `min_rounds`, even when the search hurries.
+- Each begins with its poles up on a span that has a stop, serves the route in order, and ends on a later span that has a stop. Its legs and its way back keep a trip's rules on closures, turns, poles and range (1 to 4), and the bus can then take the first span again with its poles up.
+- One battery lasts for driving it `rounds` times in a row by those rules, and not once more, or for ever if `rounds` is left out (13). That's at least `min_rounds`.
+- A type's missed stops are just the calls that none of its short turns serves, in the route's order (14).
+- `round_m` is its length. `depots` has just those that a vehicle on its first span can get to, with its poles up and the battery that `min_rounds` rounds leave.
+
+Some of those rest on a check of each search's answer, which is listed below.
+
 ### Where the proofs stop
 
-They begin with what `Records.load` returns in src/desk.stet, and end with the report that the handler returns. So they don't cover the SQL, the gathering of its rows into routes and disruptions, or the writing of the JSON. They say that a report is right, but not that one is always sent, or that its trips are the best. Each trip begins on a full battery, with its poles up if it likes, so nothing is proved about driving one route after another.
+They begin with what `Records.load` returns in src/desk.stet or src/short_turn_desk.stet, and end with the report that the handler returns. So they don't cover the SQL, the gathering of its rows into routes and disruptions, or the writing of the JSON. They say that a report is right, but not that one is always sent, or that its trips and short turns are the best. Each trip begins on a full battery, with its poles up if it likes, so nothing is proved about driving one route after another.
 
 ## What's checked at run time
 
 - Once it has found that a bus can reach a route's end, the server has to come up with a trip. That's checked on every search, and the whole report fails with an error if it doesn't. The same goes for finding each leg of a way out, once it's known that there is one. No test has made either happen.
+- Once it has found that there's a short turn, the server has to come up with one, and with each of its legs. It checks that the search's choice goes in the route's order from one stop to a later one, keeps clear of the type's other short turns, and leaves battery for `min_rounds` rounds. If not, the whole answer fails with an error, which no test has made happen.
 - At each change, the database checks that a turn leads from the end of one span to the start of the next, that a route follows recorded turns, and that whatever a record names exists. The first of those is what keeps a bus to each span's direction (4).
 - A report that needs more than 30 s or 256 MiB fails with an error.
 
 ## What's only tested
 
 - That the search does come up with a trip whenever there's one, and that it's the best when it says so, for the dispatcher's `stop_worth_m`. It's compared with a plain model on 20,000 small networks.
+- That a short turn is the best when it says so, and that one is shown before and after the best whenever there's one. They're compared with a plain model on 20,500 small networks.
 - That a report reads just the records that were last saved, with every disruption in force, and is either whole or refused if the database or the server fails.
-- The report's JSON, and that cut-off vehicles are listed once each, in the order of their names.
+- The report's JSON, and that cut-off vehicles are listed once each, in the order of their names, as a short turn's depots are.
 - That only engineers and admins change the record of the wires (7). Every route is tried with every role.
 - That a request does nothing if its token is ended while its body is on the way (8).
 - That a token stops working when the desk says that its account was removed or its token replaced (10).
 - That the most disruptions that are accepted, and routes with the most stops, can still be listed and reported on (9). test/large_records.py tries each list with the shortest names and the longest.
 - The other refusals, and requests that race.
-- Speed. test/city.py drives every proposed trip and its way out in a city of 2,400 spans, and works out for itself which routes are disrupted and which vehicles are cut off. A report there takes up to about 2 s on four cores.
+- Speed. test/city.py drives every proposed trip and its way out in a city of 2,400 spans, and works out for itself which routes are disrupted and which vehicles are cut off. A report there takes up to about 2 s on four cores. test/short_turns.py drives the short turns of four of its routes, one of which has 1,000 different spans and 1,000 stops.
 
 ## Where it gets too slow
 
 - slow/busy_city.py shuts down half of a city with 9,800 spans, 51 routes and 14 vehicle types, and its report takes about 14 s on four cores. Four such reports at once take no longer, but ten at once all ran out of time. Forty reports at once on one dead section take from 1 to 18 s with four types, depending on the section. With all 14 they take 18 s or more, and for some sections not all are answered.
+- In that city, a route's short turns take under half a second, or up to 5 s for the route that goes round and round for 1,000 spans. A route of 1,000 different spans and stops takes up to 9 s and about 130 MB, and 17 s with 100 vehicle types. The time goes by the route's different spans times the city's, and each depot adds 3 ms. On those long routes, a wide shutdown leaves some `is_best` false.
+- A short turn takes any detour that serves a stop or saves battery, so its answer can be large. One of 20 MB took up to 150 MB to make, so one of twice that may run out of memory.
 - A closure on 400 routes of 1,000 spans each takes 18 to 28 s with four types, depending on the machine, which can be nearly all that a request has.

@@ -188,6 +188,21 @@ test "a route that nothing touches is run whole, and a ring needs no way back" {
   })
 }
 
+// NOTES.md has an open question about this.
+test "a ring that's recorded with its first span at both ends has a whole lap as its way back" {
+  with_line(eva => {
+    save(
+      eva,
+      "/routes/Ring",
+      `{"path":[{"span":"ab","stops":["P"]},{"span":"bc"},{"span":"cb"},{"span":"ba","stops":["V"]},{"span":"ab","stops":["P"]}]}`,
+    )
+    expect told(eva, 0, route: "Ring") == [
+      "0 to 4: {wired("ab bc cb ba ab", 0)}; back [{wired("bc cb ba", 0)}]; 2400 m; [West]",
+      "missing []",
+    ]
+  })
+}
+
 test "a short turn lists each depot that the bus can get to, in order of name" {
   with_line(eva => {
     for (depot, junction) in [("Yard", "e"), ("East", "f"), ("Works", "a")] {
@@ -272,7 +287,10 @@ test "a bad number of rounds, an unknown route or span, and a stranger are refus
 
     expect eva.get("/short-turns/Out?min_rounds=100").body == `{"route":"Out","vehicle_types":[]}`
     expect eva.get("/short-turns/In").status() == 404
-    expect eva.post("/short-turns/In/preview", closing_dc).status() == 404
+    for planned in [closing_dc, `{"closed_spans":["zz"]}`] {
+      expect eva.post("/short-turns/In/preview", planned).status() == 404
+    }
+
     expect eva.post("/short-turns/Out/preview", `{"closed_spans":["zz"]}`).status() == 409
     expect eva.post("/short-turns/Out/preview", `{"closed_span":["dc"]}`).status() == 400
     expect anonymous().get("/short-turns/Out").status() == 401
