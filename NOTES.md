@@ -1,17 +1,15 @@
 # Notes
 
 ## Open questions about the spec
-- **What about a ring route that's recorded with its first span again at its end?** If that span has
-  a stop, the best short turn serves it twice. Its way back is then a whole lap with no stops served,
-  since it has to get to the start of that span. That follows the ticket. Recording the ring without
-  the repeat avoids it. The alternative is to let one round's last span be the next round's first.
+None.
 
 ## Rules that must always hold
 1. A vehicle without a battery is never sent along a dead or unwired span.
 2. Battery range, in whole meters, never drops below zero on a proposed diversion.
 3. Poles go back up only at places marked for it.
-4. No bus is sent into a closed street, against a span's direction, or through a turn that the
+4. No bus is sent onto a closed span, against a span's direction, or through a turn that the
    engineers haven't recorded. That goes for every disruption in force, and not just the latest.
+   Closing a street closes all of its spans but those in that same disruption's `except_spans`.
 5. A dispatcher is told of every stop that a diversion misses.
 6. A dispatcher is told of every vehicle that can't get back to its depot.
 7. Only engineers change the record of the wires.
@@ -24,6 +22,8 @@
 13. A bus can drive a short turn round after round, as often as the desk says, without breaking a
     rule of closures, turns, poles or range.
 14. Every call at a stop is either served by one of a type's short turns or listed as missed.
+15. A disruption that's refused changes nothing.
+16. Disruptions that an older build saved are still there after an upgrade.
 
 ## Other rules that a user would notice
 - A battery never recharges. A bus begins its route with its type's whole range, and that has to
@@ -44,6 +44,8 @@
 - Each type gets the best short turn, the best wholly before it and the best wholly after it.
 - A short turn's stops are counted by calls, so a stop that it serves twice counts twice. Its way
   back serves none, even those that it passes.
+- One round's last span never counts as the next round's first, even on a ring that's recorded with
+  its first span at both ends.
 - If the best short turn has `is_best` false, the other two are looked for before and after the one
   that's shown. Each one's `is_best` is about its own search.
 - A preview of short turns on an unknown route gets 404, even if it also names an unknown span.
@@ -58,6 +60,11 @@
 - An unwired turn takes lowered poles, on the span before it or the one after. So only a battery bus
   can take one. The span before may be the route's first, or the one that a vehicle is on.
 - Closing a street doesn't close the streets that cross it.
+- If several disruptions close a street, a span of it is open only if each of them has it in
+  `except_spans`. A preview's body is one more disruption, so it never opens what a saved one closes.
+- A span in `except_spans` that an engineer moves to another street stays in the list. It's still
+  left open if that disruption closes its new street too. If not, the entry does nothing, and saving
+  the same body again gets 409.
 - A route is reported only if one of its spans is closed or has lost its power. It's then reported
   for every vehicle type, including those that couldn't drive it on an ordinary day.
 - Stops are served in the route's order. One that a detour passes out of order counts as missed.
@@ -73,7 +80,7 @@
 - If `ADMIN_TOKEN` is set to a token that the desk gave to an account, it's taken to be the admin's,
   so removing that account doesn't end it.
 - If account 1 was removed from an older database, it stays unlisted, and `ADMIN_TOKEN` still works.
-- The disruptions in force may name 20,000 things, and a route may have 1,000 stops. There's no quota
-  on the engineers' records.
+- The disruptions in force may name 20,000 things, counting their `except_spans`, and a route may
+  have 1,000 stops. There's no quota on the engineers' records.
 - Each report is worked out afresh, and no answer is shared among callers.
 - Names are compared exactly, so Husova, husova and Husová are three streets.
