@@ -76,6 +76,8 @@ A short turn is a round that a bus drives again and again. One full battery has 
 | `depots` | Those that the bus can still get to after `min_rounds` rounds, in order of name. There may be none |
 | `is_best` | False if there were too many ways to compare, which happens sooner with many vehicle types |
 
+Record a ring route without its first span again at its end. A round's last span never counts as the next round's first. So if the repeated span has a stop, the best short turn serves it twice, and then drives a whole lap with no stops served to get back to its start.
+
 ### Records
 
 `PUT` saves or replaces a record, `DELETE` removes it, and anyone who's signed in can list them, as in `GET /spans`.

@@ -188,7 +188,7 @@ test "a route that nothing touches is run whole, and a ring needs no way back" {
   })
 }
 
-// NOTES.md has an open question about this.
+// This is why README.md says to record a ring without the repeat.
 test "a ring that's recorded with its first span at both ends has a whole lap as its way back" {
   with_line(eva => {
     save(
