@@ -34,7 +34,7 @@ data Records {
   routes: List<Route>,
   vehicle_types: List<VehicleType>,
   vehicles_out: List<VehicleOut>,
-  outage: Outage,
+  outages: List<Outage>,
 }
 
 fn Records.load(edit tx: Tx) -> Records {
@@ -45,27 +45,27 @@ fn Records.load(edit tx: Tx) -> Records {
     routes: bus_routes.routes(edit tx),
     vehicle_types: fleet.vehicle_types(edit tx),
     vehicles_out: fleet.vehicles_out(edit tx),
-    outage: disruptions.in_force(edit tx),
+    outages: disruptions.in_force(edit tx),
   }
 }
 
-// Whether this is a true report on these records, with this outage in force.
-spec fn Records.is_answer(self, outage: Outage, sent: Report) -> Bool {
+// Whether this is a true report on these records, with these outages in force.
+spec fn Records.is_answer(self, outages: [Outage], sent: Report) -> Bool {
   any today: Wires {
-    today.are_of(@spans, @connections, @depot_junctions, outage)
+    today.are_of(@spans, @connections, @depot_junctions, outages)
       and route_reports.cover(today, @routes, @vehicle_types, sent.routes)
       and cut_off.are_listed(today, @vehicles_out, sent.cut_off)
   }
 }
 
 spec fn Records.is_preview(self, planned: Outage, sent: Report) -> Bool {
-  any both: Outage { both.is_sum_of(@outage, planned) and @is_answer(both, sent) }
+  @is_answer(@outages + [planned], sent)
 }
 
 fn Records.report(self, stop_worth: StopWorth) -> Report {
-  claim @is_answer(@outage, result)
+  claim @is_answer(@outages, result)
 
-  today = Wires.of(@spans, @connections, @depot_junctions, @outage)
+  today = Wires.of(@spans, @connections, @depot_junctions, @outages)
   Report {
     routes: route_reports.reports(today, @routes, @vehicle_types, stop_worth),
     cut_off: cut_off.vehicles(today, @vehicles_out),
@@ -74,14 +74,14 @@ fn Records.report(self, stop_worth: StopWorth) -> Report {
 
 // This runs after the snapshot has ended, so that it holds neither a connection nor the core.
 fn answer(request: http.Request, records: Records, preferences: Preferences) -> Report {
-  claim if succeeds { records.is_answer(records.outage, result) }
+  claim if succeeds { records.is_answer(records.outages, result) }
 
   request.compute(() => records.report(preferences.stop_worth_m))
 }
 
 fn show_diversions(_: Dispatcher, request: http.Request, preferences: Preferences) -> Report {
   claim if succeeds {
-    any Records.load(_) returned loaded { loaded.is_answer(loaded.outage, result) }
+    any Records.load(_) returned loaded { loaded.is_answer(loaded.outages, result) }
   }
 
   records = db.snapshot(tx => Records.load(edit tx))
@@ -104,6 +104,6 @@ fn preview(
     Records.load(edit tx)
   })
 
-  records.outage.add(planned)
+  records.outages.push(planned)
   answer(request, records, preferences)
 }

@@ -439,12 +439,6 @@ fn random_town(edit rng: Rng, outages: [Outage]) -> Records {
     }
   })
 
-  outage = Outage {
-    closed_streets: outages.flat_map(part => part.closed_streets),
-    closed_spans: outages.flat_map(part => part.closed_spans),
-    dead_sections: outages.flat_map(part => part.dead_sections),
-  }
-
   routes = List.filled_by(3, number => Route { name: "R{number}", path: random_path(edit rng) })
   Records {
     spans,
@@ -453,7 +447,7 @@ fn random_town(edit rng: Rng, outages: [Outage]) -> Records {
     routes,
     vehicle_types,
     vehicles_out,
-    outage,
+    outages,
   }
 }
 

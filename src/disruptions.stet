@@ -16,25 +16,12 @@ pub fn add_routes(edit router: access.Router) {
   router.change("DELETE /disruptions/:name", delete_disruption)
 }
 
-// What's out of use. A closed street closes all of its spans, including any recorded later.
+// What one disruption puts out of use. A closed street closes all of its spans, including any
+// recorded later.
 pub data Outage is Json {
   closed_streets: List<Name> = [],
   closed_spans: List<Name> = [],
   dead_sections: List<Name> = [],
-}
-
-pub spec fn Outage.is_sum_of(self, first: Outage, second: Outage) -> Bool {
-  @closed_streets == first.closed_streets + second.closed_streets
-    and @closed_spans == first.closed_spans + second.closed_spans
-    and @dead_sections == first.dead_sections + second.dead_sections
-}
-
-pub fn Outage.add(edit self, other: Outage) {
-  claim @is_sum_of(old self, other)
-
-  @closed_streets.extend(other.closed_streets)
-  @closed_spans.extend(other.closed_spans)
-  @dead_sections.extend(other.dead_sections)
 }
 
 // Refuses an outage that isn't being saved, wherever the foreign keys would refuse one that is.
@@ -64,7 +51,9 @@ fn Outage.of(targets: [Target]) -> Outage {
   }
 }
 
-pub fn in_force(edit tx: Tx) -> Outage { Outage.of(targets(edit tx)) }
+pub fn in_force(edit tx: Tx) -> List<Outage> {
+  targets(edit tx).chunks_by(target => target.name).map(its_targets => Outage.of(its_targets))
+}
 
 fn list_disruptions(_: Dispatcher, edit tx: Tx) -> List<Disruption> {
   targets(edit tx).group_by(target => target.name).map((name, its_targets) => {

@@ -30,7 +30,7 @@ data Records {
   connections: List<Connection>,
   depots: List<Depot>,
   vehicle_types: List<VehicleType>,
-  outage: Outage,
+  outages: List<Outage>,
 }
 
 fn Records.load(edit tx: Tx, route: Name) -> Records {
@@ -40,35 +40,33 @@ fn Records.load(edit tx: Tx, route: Name) -> Records {
     connections: network.connections(edit tx),
     depots: fleet.depots(edit tx),
     vehicle_types: fleet.vehicle_types(edit tx),
-    outage: disruptions.in_force(edit tx),
+    outages: disruptions.in_force(edit tx),
   }
 }
 
-// Whether this is a true report on these records, with this outage in force.
-spec fn Records.is_answer(self, outage: Outage, min_rounds: Int, sent: Report) -> Bool {
+// Whether this is a true report on these records, with these outages in force.
+spec fn Records.is_answer(self, outages: [Outage], min_rounds: Int, sent: Report) -> Bool {
   any today: Wires {
-    today.are_of(@spans, @connections, @depots.map(depot => depot.junction), outage)
+    today.are_of(@spans, @connections, @depots.map(depot => depot.junction), outages)
       and short_turn_reports.is_report_on(today, @route, @vehicle_types, @depots, min_rounds, sent)
   }
 }
 
 spec fn Records.is_preview(self, planned: Outage, min_rounds: Int, sent: Report) -> Bool {
-  any both: Outage {
-    both.is_sum_of(@outage, planned) and @is_answer(both, min_rounds, sent)
-  }
+  @is_answer(@outages + [planned], min_rounds, sent)
 }
 
 fn Records.report(self, min_rounds: MinRounds) -> Report {
-  claim @is_answer(@outage, min_rounds, result)
+  claim @is_answer(@outages, min_rounds, result)
 
-  today = Wires.of(@spans, @connections, @depots.map(depot => depot.junction), @outage)
+  today = Wires.of(@spans, @connections, @depots.map(depot => depot.junction), @outages)
   short_turn_reports.report(today, @route, @vehicle_types, @depots, min_rounds)
 }
 
 // This runs after the snapshot has ended, so that it holds neither a connection nor the core.
 fn answer(request: http.Request, records: Records, preferences: Preferences) -> Report {
   claim if succeeds {
-    records.is_answer(records.outage, preferences.min_rounds, result)
+    records.is_answer(records.outages, preferences.min_rounds, result)
   }
 
   request.compute(() => records.report(preferences.min_rounds))
@@ -82,7 +80,7 @@ fn show_short_turns(
 ) -> Report {
   claim if succeeds {
     any Records.load(_, asked) returned loaded {
-      asked == route and loaded.is_answer(loaded.outage, preferences.min_rounds, result)
+      asked == route and loaded.is_answer(loaded.outages, preferences.min_rounds, result)
     }
   }
 
@@ -110,6 +108,6 @@ fn preview(
     loaded
   })
 
-  records.outage.add(planned)
+  records.outages.push(planned)
   answer(request, records, preferences)
 }

@@ -1,4 +1,4 @@
-// Turns the engineers' records and an outage into the numbered spans that the searches use.
+// Turns the engineers' records and the outages into the numbered spans that the searches use.
 import ./disruptions { Outage }
 import ./driving { Turn }
 import ./names { Name }
@@ -18,18 +18,18 @@ spec fn is_index(indexes: Map<Name, Size>, records: [network.Span]) -> Bool {
     and (every at, record in records { indexes.get(record.name) is some(found) and found == at })
 }
 
-// The spans and turns are just those that were recorded, as the outage leaves them.
+// The spans and turns are just those that were recorded, as the outages leave them.
 pub spec fn Wires.are_of(
   self,
   records: [network.Span],
   connections: [Connection],
   depot_junctions: [Name],
-  outage: Outage,
+  outages: [Outage],
 ) -> Bool {
   @records == records
     and @spans.size == records.size
     and (every index, span in @spans {
-      is_as_recorded(span, records[index], depot_junctions, outage)
+      is_as_recorded(span, records[index], depot_junctions, outages)
     })
     and (every index, span in @spans {
       every turn in span.turns {
@@ -47,9 +47,9 @@ pub fn Wires.of(
   records: [network.Span],
   connections: [Connection],
   depot_junctions: [Name],
-  outage: Outage,
+  outages: [Outage],
 ) -> Wires {
-  claim result.are_of(records, connections, depot_junctions, outage)
+  claim result.are_of(records, connections, depot_junctions, outages)
 
   var indexes = Map<Name, Size>(), turns = List.filled(records.size, List<Turn>())
   for index, record in records {
@@ -75,15 +75,15 @@ pub fn Wires.of(
     turns[indexes[connection.from_span]].push(turn)
   }
 
-  closed_streets = Set.of(outage.closed_streets)
-  closed_spans = Set.of(outage.closed_spans)
-  dead_sections = Set.of(outage.dead_sections)
+  closed_streets = Set.of(outages.flat_map(outage => outage.closed_streets))
+  closed_spans = Set.of(outages.flat_map(outage => outage.closed_spans))
+  dead_sections = Set.of(outages.flat_map(outage => outage.dead_sections))
   gates = Set.of(depot_junctions)
   var spans = List<driving.Span>()
   for index, record in records {
     invariant spans.size == index
     invariant every at, span in spans {
-      is_as_recorded(span, records[at], depot_junctions, outage) and span.turns == turns[at]
+      is_as_recorded(span, records[at], depot_junctions, outages) and span.turns == turns[at]
     }
 
     fields = record.fields.value
@@ -104,15 +104,20 @@ spec fn is_as_recorded(
   span: driving.Span,
   record: network.Span,
   depot_junctions: [Name],
-  outage: Outage,
+  outages: [Outage],
 ) -> Bool {
   fields = record.fields.value
   span.length_m == fields.length_m
     and span.can_raise_poles == fields.can_raise_poles
     and span.ends_at_depot == depot_junctions.has(fields.to_junction)
-    and span.is_closed
-      == (outage.closed_streets.has(fields.street) or outage.closed_spans.has(record.name))
-    and span.is_live == (fields.section is some(section) and not outage.dead_sections.has(section))
+    and span.is_closed == (any outage in outages { closes(outage, record) })
+    and span.is_live
+      == (fields.section is some(section)
+        and every outage in outages { not outage.dead_sections.has(section) })
+}
+
+spec fn closes(outage: Outage, record: network.Span) -> Bool {
+  outage.closed_streets.has(record.fields.value.street) or outage.closed_spans.has(record.name)
 }
 
 spec fn is_turn_for(
@@ -135,7 +140,7 @@ pub fn Wires.index_of(self, span: Name) -> Size {
   @indexes.get(span) else panic("a foreign key keeps each span that a record names")
 }
 
-// Whether the outage has closed the span with this name, or cut its power.
+// Whether an outage has closed the span with this name, or cut its power.
 pub spec fn Wires.has_lost(self, span: Name) -> Bool {
   any index, record in @records {
     record.name == span
