@@ -104,6 +104,16 @@ pub Migrations is db.Schema {
         create index on disruption (name)
         """,
     ),
+    db.step(
+      "add_disruption_except_span",
+      """
+        alter table disruption
+          add column except_span text constraint disruption_except_span references span,
+          drop constraint disruption_check,
+          add constraint disruption_check
+            check (num_nonnulls(street, span, section, except_span) = 1)
+        """,
+    ),
   ]
 
   // These have no owner. The routes say which role may change each.

@@ -17,14 +17,15 @@ pub fn add_routes(edit router: access.Router) {
 }
 
 // What one disruption puts out of use. A closed street closes all of its spans, including any
-// recorded later.
+// recorded later, apart from `except_spans`. Another disruption may still close those.
 pub data Outage is Json {
   closed_streets: List<Name> = [],
   closed_spans: List<Name> = [],
   dead_sections: List<Name> = [],
+  except_spans: List<Name> = [],
 }
 
-// Refuses an outage that isn't being saved, wherever the foreign keys would refuse one that is.
+// Refuses an outage that isn't being saved, wherever one that is would be refused for its names.
 pub fn Outage.check_names(self, edit tx: Tx) {
   streets = tx.all<Name>("select name from street where name = any({@closed_streets})")
   spans = tx.all<Name>("select name from span where name = any({@closed_spans})")
@@ -32,15 +33,41 @@ pub fn Outage.check_names(self, edit tx: Tx) {
   if Set.of(streets) != Set.of(@closed_streets) { fail refusals.inconsistent("disruption_street") }
   if Set.of(spans) != Set.of(@closed_spans) { fail refusals.inconsistent("disruption_span") }
   if Set.of(sections) != Set.of(@dead_sections) { fail refusals.inconsistent("disruption_section") }
+  @check_exceptions(edit tx)
+}
+
+data SpanOnStreet is Row { name: Name, street: Name }
+
+// No constraint says this, since an engineer may later move an excepted span to another street.
+fn Outage.check_exceptions(self, edit tx: Tx) {
+  recorded = tx.all<SpanOnStreet>("select name, street from span where name = any({@except_spans})")
+  if not @may_except(recorded) { fail refusals.inconsistent("disruption_except_span") }
+}
+
+fn Outage.may_except(self, recorded: [SpanOnStreet]) -> Bool {
+  claim result == every name in @except_spans {
+    not @closed_spans.has(name)
+      and any span in recorded { span.name == name and @closed_streets.has(span.street) }
+  }
+
+  (streets, closed) = (Set.of(@closed_streets), Set.of(@closed_spans))
+  on_streets = Set.of(recorded.filter(span => streets.has(span.street)).map(span => span.name))
+  @except_spans.all(name => on_streets.has(name) and not closed.has(name))
 }
 
 data Disruption is Json { name: Name, outage: format.Flat<Outage> }
 
-// A row for each thing that a disruption puts out of use, so that each has a foreign key.
-data Target is Row { name: Name, street: Name? = none, span: Name? = none, section: Name? = none }
+// A row for each thing that a disruption names, so that each has a foreign key.
+data Target is Row {
+  name: Name,
+  street: Name? = none,
+  span: Name? = none,
+  section: Name? = none,
+  except_span: Name? = none,
+}
 
 fn targets(edit tx: Tx) -> List<Target> {
-  tx.all<Target>("select * from disruption order by name, street, span, section")
+  tx.all<Target>("select * from disruption order by name, street, span, section, except_span")
 }
 
 fn Outage.of(targets: [Target]) -> Outage {
@@ -48,6 +75,7 @@ fn Outage.of(targets: [Target]) -> Outage {
     closed_streets: targets.filter_map(target => target.street),
     closed_spans: targets.filter_map(target => target.span),
     dead_sections: targets.filter_map(target => target.section),
+    except_spans: targets.filter_map(target => target.except_span),
   }
 }
 
@@ -69,6 +97,7 @@ fn put_disruption(_: Dispatcher, edit tx: Tx, name: Name, outage: Outage) {
   rows = outage.closed_streets.map(street => Target { name, street })
     + outage.closed_spans.map(span => Target { name, span })
     + outage.dead_sections.map(section => Target { name, section })
+    + outage.except_spans.map(except_span => Target { name, except_span })
   if rows.is_empty() {
     fail error.bad_request("Name a street, a span or a power section.")
   }
@@ -82,6 +111,9 @@ fn put_disruption(_: Dispatcher, edit tx: Tx, name: Name, outage: Outage) {
   }
 
   _ = tx.insert_all_into("disruption", rows)
+
+  // This comes last, so that a misspelled street is refused as one. A refusal undoes the rest.
+  outage.check_exceptions(edit tx)
 }
 
 fn delete_disruption(_: Dispatcher, edit tx: Tx, name: Name) {

@@ -1,15 +1,19 @@
 import keys
 import tasks
-import server/scenarios { kill, start }
-import ./scenes { add_account, add_town, save, with_server }
+import server/db { Schema }
+import server/scenarios { TestClient, kill, start }
+import server/test_db
+import ./database
+import ./main
+import ./scenes { add_account, add_span, add_town, position, save, with_server }
 
 with scenarios
 with keys.Keys, KeyChecks = scenes.fake_keys()
 
-const roadwork: Str =
-  `{"closed_streets":["Husova","Uvoz"],"closed_spans":["dy"],"dead_sections":[]}`
+const roadwork: Str = `{"closed_streets":["Husova","Uvoz"],"closed_spans":["dy"],"dead_sections":[],"except_spans":["be"]}`
 
-const shutdown: Str = `{"closed_streets":[],"closed_spans":[],"dead_sections":["East"]}`
+const shutdown: Str =
+  `{"closed_streets":[],"closed_spans":[],"dead_sections":["East"],"except_spans":[]}`
 
 fn listed(outage: Str) -> Text { `[{"name":"works",` + outage[1..] + "]" }
 
@@ -62,5 +66,144 @@ test "a disruption that's sent again after a lost reply is saved once" {
     _ = simulate(only: [:lost_reply], () => eva.put("/disruptions/works", roadwork))
     save(eva, "/disruptions/works", roadwork)
     expect eva.get("/disruptions").body == listed(roadwork)
+  })
+}
+
+test "disruptions that were saved before there were exceptions are still there" {
+  earlier: List<Sql> = [
+    "insert into street values ('Husova'), ('Uvoz')",
+    "insert into section values ('East')",
+    "insert into junction values ('a')",
+    "insert into span values ('dy', 'Uvoz', 'a', 'a', 100, 'East', false)",
+    """
+      insert into disruption (name, street, span, section) values ('works', 'Husova', null, null),
+        ('works', null, 'dy', null), ('power', null, null, 'East')
+      """,
+  ]
+
+  test_db.run(main.main, database.Migrations.steps[..8], inserts: earlier, () => {
+    reply = scenes.admin().get("/disruptions")
+    expect reply.int_at("size") == 2 and reply.json_at("0") == `{"name":"power",` + shutdown[1..]
+    expect reply.json_at("1")
+      == `{"name":"works","closed_streets":["Husova"],"closed_spans":["dy"],"dead_sections":[],"except_spans":[]}`
+    save(scenes.admin(), "/disruptions/works", `{"closed_streets":["Uvoz"],"except_spans":["dy"]}`)
+  })
+}
+
+// ## Leaving part of a closed street open
+
+// Route Out runs along the top, with the stops P to S, and route Back along the bottom. Each span
+// is 300 m, and the unwired lane from c to d is 400 m. cd is in section M, and the rest in A. Poles
+// can be raised at the start of de. A bus can turn round at a, and at c toward b. Depot West is at
+// a, and its bus 3001 is on cb with no battery.
+//
+//                               .- lane -.
+//       -- ab ->   -- bc ->     -- cd --->   -- de ->
+//     a          b           c             d          e
+//       <- ba --   <- cb --     <- dc ----   <- ed --
+//       Nadrazni   `------- Husova ------'   Lidicka
+fn with_husova(scene: fn(TestClient)) {
+  with_server(() => {
+    eva = add_account("eva", "engineer")
+    for span in ["ab", "ba"] { add_span(eva, span, "Nadrazni", 300, "A") }
+    for span in ["bc", "dc", "cb"] { add_span(eva, span, "Husova", 300, "A") }
+    add_span(eva, "cd", "Husova", 300, "M")
+    add_span(eva, "de", "Lidicka", 300, "A", can_raise_poles: true)
+    add_span(eva, "ed", "Lidicka", 300, "A")
+    save(eva, "/streets/Pekarska")
+    save(
+      eva,
+      "/spans/lane",
+      `{"street":"Pekarska","from_junction":"c","to_junction":"d","length_m":400}`,
+    )
+    for pair in ["ab/bc", "bc/cd", "cd/de", "ed/dc", "dc/cb", "cb/ba", "ba/ab", "bc/cb"] {
+      save(eva, "/connections/{pair}", `{"is_wired":true}`)
+    }
+
+    for pair in ["bc/lane", "lane/de"] { save(eva, "/connections/{pair}", `{"is_wired":false}`) }
+    save(
+      eva,
+      "/routes/Out",
+      `{"path":[{"span":"ab","stops":["P"]},{"span":"bc","stops":["Q"]},{"span":"cd","stops":["R"]},{"span":"de","stops":["S"]}]}`,
+    )
+    save(eva, "/routes/Back", `{"path":[{"span":"ed"},{"span":"dc"},{"span":"cb"},{"span":"ba"}]}`)
+    save(eva, "/vehicle-types/0", `{"battery_range_m":0}`)
+    save(eva, "/vehicle-types/400", `{"battery_range_m":400}`)
+    save(eva, "/depots/West", `{"junction":"a"}`)
+    save(eva, "/vehicles/3001", `{"vehicle_type":"0","depot":"West"}`)
+    save(eva, "/positions/3001", position("cb", "up", 0))
+    scene(eva)
+  })
+}
+
+const all_of_husova: Str = `{"closed_streets":["Husova"]}`
+
+fn husova_except(spans: List<Name>) -> Text {
+  json.encode(Outage { closed_streets: ["Husova"], except_spans: spans })
+}
+
+fn exceptions(client: TestClient) -> Text { client.get("/disruptions").json_at("0.except_spans") }
+
+const previews: List<Text> = ["/diversions/preview", "/short-turns/Out/preview"]
+
+test "exceptions are listed in order of name, and replaced with the rest of their disruption" {
+  with_husova(eva => {
+    save(eva, "/disruptions/works", all_of_husova)
+    expect exceptions(eva) == "[]"
+    save(eva, "/disruptions/works", husova_except(["dc", "cb"]))
+    expect exceptions(eva) == `["cb","dc"]`
+    save(eva, "/disruptions/works", husova_except(["bc", "bc"]))
+    expect exceptions(eva) == `["bc","bc"]`
+    save(eva, "/disruptions/works", all_of_husova)
+    expect exceptions(eva) == "[]"
+  })
+}
+
+test "an exception has to be a span that only its own body's streets close" {
+  with_husova(eva => {
+    save(eva, "/disruptions/works", husova_except(["dc", "cb"]))
+    before = eva.get("/disruptions").body
+    for (body, why) in [
+      (`{"closed_streets":["Husova"],"except_spans":["nowhere"]}`, "except_spans"),
+      (`{"closed_streets":["Husova"],"except_spans":["ab"]}`, "except_spans"),
+      (`{"closed_streets":["Husova"],"except_spans":["bc","ab"]}`, "except_spans"),
+      (`{"closed_streets":["Husova"],"closed_spans":["bc"],"except_spans":["bc"]}`, "except_spans"),
+      (`{"except_spans":["bc"]}`, "except_spans"),
+      (`{"closed_streets":["Husová"],"except_spans":["bc"]}`, "closed streets isn't recorded"),
+    ] {
+      replies = previews.map(path => eva.post(path, body))
+        + ["works", "other"].map(name => eva.put("/disruptions/{name}", body))
+      expect replies.all(reply => reply.status() == 409 and reply.contains(why))
+      expect eva.get("/disruptions").body == before
+    }
+
+    expect eva.put("/disruptions/works", `{"except_spans":[]}`).status() == 400
+  })
+}
+
+test "a refused disruption changes nothing, whatever fails meanwhile" {
+  set_time_limit(120s)
+  with_server(() => {
+    eva = add_town()
+    save(eva, "/disruptions/works", roadwork)
+    reply = simulate(() => eva.put("/disruptions/works", husova_except(["ab"])))
+    if reply.end is :status(status) { expect status == 409 or status >= 500 }
+    expect eva.get("/disruptions").body == listed(roadwork)
+  })
+}
+
+test "if a span is excepted and removed at once, just one of those is done" {
+  with_husova(eva => {
+    dan = add_account("dan", "dispatcher")
+    add_span(eva, "ba-spur", "Husova", 100, "A")
+    statuses = tasks.map_index(2, who => {
+      if who == 0 { return eva.delete("/spans/ba-spur").status() }
+      dan.put("/disruptions/works", husova_except(["ba-spur"])).status()
+    })
+
+    expect statuses.sorted() == [204, 409]
+    for listing in ["/spans", "/disruptions"] {
+      expect dan.get(listing).contains("ba-spur") == (statuses[1] == 204)
+    }
   })
 }

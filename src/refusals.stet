@@ -33,5 +33,6 @@ table explain(key: Str) -> Literal {
   "disruption_street"                  => "One of the closed streets isn't recorded."
   "disruption_span"                    => "One of the closed spans isn't recorded."
   "disruption_section"                 => "One of the dead sections isn't recorded."
+  "disruption_except_span"             => "Each of except_spans has to be a recorded span of a closed street, and not a closed span."
   else                                 => "This doesn't fit the other records."
 }
