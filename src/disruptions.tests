@@ -1,10 +1,11 @@
 import keys
 import tasks
 import server/db { Schema }
-import server/scenarios { TestClient, kill, start }
+import server/scenarios { Reply, TestClient, kill, start }
 import server/test_db
 import ./database
 import ./main
+import ./route_reports { RouteReport }
 import ./scenes { add_account, add_span, add_town, position, save, with_server }
 
 with scenarios
@@ -205,5 +206,163 @@ test "if a span is excepted and removed at once, just one of those is done" {
     for listing in ["/spans", "/disruptions"] {
       expect dan.get(listing).contains("ba-spur") == (statuses[1] == 204)
     }
+  })
+}
+
+// What a dispatcher is told: each route's disrupted spans and its outcome for each range, and then
+// the vehicles that are cut off.
+fn told(reply: Reply) -> List<Text> {
+  report = json.parse(reply.body)
+  routes = report.at("routes").decode<List<RouteReport>>().map(route => {
+    outcomes = route.vehicle_types.map(advice => advice.outcome.name)
+    "{route.route} [{route.disrupted_spans.join(" ")}]: {outcomes.join(", ")}"
+  })
+
+  routes + report.at("cut_off").items().map(entry => "{entry.at("vehicle").text()} is cut off")
+}
+
+fn told_with(client: TestClient, works: Str) -> List<Text> {
+  save(client, "/disruptions/works", works)
+  told(client.get("/diversions"))
+}
+
+fn legs_at(reply: Reply, path: Str) -> Text {
+  legs = json.decode<List<route_reports.Leg>>(reply.json_at(path))
+  legs.map(leg => "{leg.span} {leg.poles.name} {leg.battery_left_m}").join(", ")
+}
+
+const all_closed: List<Text> = [
+  "Back [dc cb]: no_way, no_way",
+  "Out [bc cd]: no_way, no_way",
+  "3001 is cut off",
+]
+
+const back_open: List<Text> = ["Out [bc cd]: no_way, no_way"]
+
+test "one direction of a closed street stays open until it's saved again without the list" {
+  with_husova(eva => {
+    expect told_with(eva, all_of_husova) == all_closed
+    expect told_with(eva, husova_except(["dc", "cb"])) == back_open
+    expect told_with(eva, all_of_husova) == all_closed
+  })
+}
+
+test "a diversion uses the block that's left open, and a preview says the same" {
+  with_husova(eva => {
+    dan = add_account("dan", "dispatcher")
+    previewed = dan.post("/diversions/preview", husova_except(["bc"]))
+    expect dan.get("/disruptions").body == "[]"
+
+    expect told_with(dan, husova_except(["bc"]))
+      == ["Back [dc cb]: no_way, no_way", "Out [cd]: no_way, diverted", "3001 is cut off"]
+    reply = dan.get("/diversions")
+    trip = "routes.1.vehicle_types.1.trip"
+    expect legs_at(reply, "{trip}.legs") == "ab up 400, bc up 400, lane down 0, de up 0"
+    expect reply.json_at("{trip}.missed_stops") == `["R"]` and reply.int_at("{trip}.added_m") == 100
+    expect previewed.body == reply.body
+  })
+}
+
+test "a short turn uses the block that's left open, and a preview says the same" {
+  with_husova(eva => {
+    previewed = eva.post("/short-turns/Out/preview", husova_except(["bc", "cb"]))
+    expect eva.get("/disruptions").body == "[]"
+
+    save(eva, "/disruptions/works", husova_except(["bc", "cb"]))
+    reply = eva.get("/short-turns/Out")
+    for at, range_m in [0, 400] {
+      turns = "vehicle_types.{at}.short_turns"
+      expect ["size", "0.from", "0.to", "0.round_m"].map(field => reply.int_at("{turns}.{field}"))
+        == [1, 0, 1, 1_200]
+      expect legs_at(reply, "{turns}.0.way_back") == "cb up {range_m}, ba up {range_m}"
+      expect reply.json_at("vehicle_types.{at}.missed_stops") == `["R","S"]`
+    }
+
+    expect previewed.body == reply.body
+  })
+}
+
+test "a way out uses the block that's left open" {
+  with_husova(eva => {
+    save(eva, "/vehicle-types/400", `{"battery_range_m":1200}`)
+    save(eva, "/routes/Out", `{"path":[{"span":"ab"},{"span":"bc"}]}`)
+    save(eva, "/disruptions/power", `{"dead_sections":["A"]}`)
+    expect told_with(eva, husova_except(["bc"]))[1] == "Out [ab bc]: no_way, no_way"
+    expect told_with(eva, husova_except(["bc", "cb"]))[1] == "Out [ab bc]: no_way, keeps_route"
+    expect legs_at(eva.get("/diversions"), "routes.1.vehicle_types.1.trip.way_out")
+      == "cb down 300, ba down 0"
+  })
+}
+
+test "all of a street may be left open, but that gives no span its power back" {
+  with_husova(eva => {
+    open = Outage { closed_streets: ["Husova"], except_spans: ["bc", "cd", "dc", "cb"] }
+    expect told_with(eva, json.encode(open)).is_empty()
+    expect told_with(eva, json.encode(Outage { ..open, dead_sections: ["M"] }))
+      == ["Out [cd]: no_way, keeps_route"]
+    expect legs_at(eva.get("/diversions"), "routes.0.vehicle_types.1.trip.legs")
+      == "ab up 400, bc up 400, cd down 100, de up 100"
+  })
+}
+
+test "a span that's recorded later is closed until it's excepted, and is then in use" {
+  with_husova(eva => {
+    save(eva, "/disruptions/works", husova_except(["dc", "cb"]))
+    save(
+      eva,
+      "/spans/spur",
+      `{"street":"Husova","from_junction":"b","to_junction":"a","length_m":100,"section":"A"}`,
+    )
+    save(eva, "/positions/3001", position("spur", "up", 0))
+    expect told(eva.get("/diversions")) == back_open + ["3001 is cut off"]
+    expect told_with(eva, husova_except(["dc", "cb", "spur"])) == back_open
+
+    expect eva.delete("/positions/3001").status() == 204
+    expect eva.delete("/spans/spur").status() == 409
+    expect eva.delete("/disruptions/works").status() == 204
+    expect eva.delete("/spans/spur").status() == 204
+  })
+}
+
+test "an exception doesn't open what another disruption closes, saved or previewed" {
+  // The other's name sorts before or after "works".
+  other = each("/disruptions/market", "/disruptions/zoo")
+  with_husova(eva => {
+    works = husova_except(["dc", "cb"])
+    only_cb_open: List<Text> = ["Back [dc]: no_way, no_way", "Out [bc cd]: no_way, no_way"]
+    for (body, expected) in [
+      (Text(all_of_husova), all_closed),
+      (`{"closed_spans":["dc","cb"]}`, all_closed),
+      (husova_except(["bc", "cd"]), all_closed),
+      (husova_except(["bc", "cb"]), only_cb_open),
+      (works, back_open),
+      (`{"closed_streets":["Pekarska"]}`, back_open),
+    ] {
+      save(eva, other, body)
+      previewed = ["/diversions", "/short-turns/Out"].map(path => eva.post("{path}/preview", works))
+      expect told(previewed[0]) == expected and told_with(eva, works) == expected
+      expect eva.get("/short-turns/Out").body == previewed[1].body
+
+      _ = eva.delete(other)
+      expect told(eva.post("/diversions/preview", body)) == expected
+      _ = eva.delete("/disruptions/works")
+    }
+  })
+}
+
+test "an excepted span that's moved to another street stays in the list" {
+  with_husova(eva => {
+    works = `{"closed_streets":["Husova","Pekarska"],"except_spans":["dc","cb"]}`
+    save(eva, "/disruptions/works", works)
+    for street in ["Pekarska", "Nova"] {
+      add_span(eva, "cb", street, 300, "A")
+      expect exceptions(eva) == `["cb","dc"]` and told(eva.get("/diversions")) == back_open
+    }
+
+    expect eva.put("/disruptions/works", works).status() == 409
+
+    // The exception is no reason to leave it open when someone else closes its new street.
+    save(eva, "/disruptions/market", `{"closed_streets":["Nova"]}`)
+    expect told(eva.get("/diversions")) == ["Back [cb]: no_way, no_way"] + all_closed[1..]
   })
 }

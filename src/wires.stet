@@ -75,7 +75,7 @@ pub fn Wires.of(
     turns[indexes[connection.from_span]].push(turn)
   }
 
-  closed_streets = Set.of(outages.flat_map(outage => outage.closed_streets))
+  closed_streets = ClosedStreets.of(outages)
   closed_spans = Set.of(outages.flat_map(outage => outage.closed_spans))
   dead_sections = Set.of(outages.flat_map(outage => outage.dead_sections))
   gates = Set.of(depot_junctions)
@@ -89,7 +89,7 @@ pub fn Wires.of(
     fields = record.fields.value
     spans.push(driving.Span {
       length_m: fields.length_m,
-      is_closed: closed_streets.has(fields.street) or closed_spans.has(record.name),
+      is_closed: closed_streets.close(record) or closed_spans.has(record.name),
       is_live: fields.section is some(section) and not dead_sections.has(section),
       can_raise_poles: fields.can_raise_poles,
       ends_at_depot: gates.has(fields.to_junction),
@@ -116,8 +116,11 @@ spec fn is_as_recorded(
         and every outage in outages { not outage.dead_sections.has(section) })
 }
 
+// An exception only counts against the streets that its own outage closes.
 spec fn closes(outage: Outage, record: network.Span) -> Bool {
-  outage.closed_streets.has(record.fields.value.street) or outage.closed_spans.has(record.name)
+  outage.closed_spans.has(record.name)
+    or (outage.closed_streets.has(record.fields.value.street)
+      and not outage.except_spans.has(record.name))
 }
 
 spec fn is_turn_for(
@@ -156,4 +159,24 @@ pub fn Wires.is_disrupted(self, span: Name) -> Bool {
   index = @index_of(span)
   is_wired = @records[index].fields.value.section is not none
   @spans[index].is_closed or (is_wired and not @spans[index].is_live)
+}
+
+// ## Closed streets
+
+// An outage goes by its place in the list. There may be thousands, so a span is only compared with
+// those that close its street, and only until one has no exception for it.
+data ClosedStreets { closers: Map<Name, Set<Size>>, exceptions: List<Set<Name>> }
+
+fn ClosedStreets.of(outages: [Outage]) -> ClosedStreets {
+  var closers = Map<Name, Set<Size>>()
+  for at, outage in outages {
+    for street in outage.closed_streets { closers.get_or_insert(street, Set()).add(at) }
+  }
+
+  ClosedStreets { closers, exceptions: outages.map(outage => Set.of(outage.except_spans)) }
+}
+
+fn ClosedStreets.close(self, record: network.Span) -> Bool {
+  closers = @closers.get(record.fields.value.street) else return false
+  closers.any(at => not @exceptions[at].has(record.name))
 }
