@@ -108,7 +108,8 @@ turns = {name: [] for name in spans}
 
 def is_closed(name, outage):
     is_street_closed = spans[name]["street"] in outage.get("closed_streets", [])
-    return is_street_closed or name in outage.get("closed_spans", [])
+    is_left_open = name in outage.get("except_spans", [])
+    return (is_street_closed and not is_left_open) or name in outage.get("closed_spans", [])
 
 
 def is_dead(name, outage):
@@ -180,8 +181,7 @@ def check_legs(legs, range_m, outage):
     battery_m, last = range_m, None
     for leg in legs:
         span = spans[leg["span"]]
-        assert span["street"] not in outage.get("closed_streets", [])
-        assert leg["span"] not in outage.get("closed_spans", [])
+        assert not is_closed(leg["span"], outage)
         turn = last and connections[f"{last['span']}/{leg['span']}"]
         if leg["poles"] == "up":
             assert span["section"] and span["section"] not in outage.get("dead_sections", [])
@@ -249,6 +249,11 @@ OUTAGES = {
     "one span": {"closed_spans": ["8.4-9.4"]},
     "one section": {"dead_sections": ["1.0"]},
     "a street and a section": {"closed_streets": ["row4"], "dead_sections": ["0.1"]},
+    "parts of two streets": {
+        "closed_streets": ["row4", "column8"],
+        "except_spans": [span_name((x, 4), (x + 1, 4)) for x in range(SIDE - 1) if x != 12]
+        + [span_name((8, y), (8, y + 1)) for y in [0, 1, 2, 3, 4, SIDE - 2]],
+    },
     "every other section": {"dead_sections": [f"{x}.{y}" for x, y in sections if (x + y) % 2]},
     "half the city": {"dead_sections": [f"{x}.{y}" for x, y in sections if 0 < x <= SIDE // 10]},
 }

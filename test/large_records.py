@@ -9,7 +9,12 @@ import city
 from city import call, send
 
 # Each list that a dispatcher fills, and the records that its names refer to.
-LISTS = {"closed_streets": "streets", "closed_spans": "spans", "dead_sections": "sections"}
+LISTS = {
+    "closed_streets": "streets",
+    "closed_spans": "spans",
+    "dead_sections": "sections",
+    "except_spans": "spans",
+}
 
 # The shortest name makes the most rows of a request, and the longest makes the most bytes of a row.
 NAMES = ["S", "🚎" * 100]
@@ -50,18 +55,19 @@ def check_crowded_route():
 
 def check_any_disruptions(field, name):
     """A dispatcher goes on saving the largest disruption that's accepted, until none is."""
-    call("PUT", f"/{LISTS[field]}/{name}", city.spans["0.0-1.0"] if field == "closed_spans" else None)
+    call("PUT", f"/{LISTS[field]}/{name}", city.spans["0.0-1.0"] if LISTS[field] == "spans" else None)
+    street = {"closed_streets": ["row0"]} if field == "except_spans" else {}
     saved, count = 0, most_in_a_request(name)
     for number in range(100):
         path = f"/disruptions/{number}{name[2:]}"
-        count = save_largest(path, name, count, lambda names: {field: names})
+        count = save_largest(path, name, count, lambda names: {**street, field: names})
         if count == 0:
             break
         saved += count
         call("GET", "/diversions")
 
     assert sum(len(disruption[field]) for disruption in call("GET", "/disruptions")) == saved > 0
-    call("POST", "/diversions/preview", {field: [name] * most_in_a_request(name)})
+    call("POST", "/diversions/preview", {**street, field: [name] * most_in_a_request(name)})
     remove_disruptions()
 
 
@@ -77,6 +83,23 @@ def check_limit_on_disruptions():
         assert send("PUT", "/disruptions/last", {"closed_streets": ["row4"] * count})[0] == status
     assert call("GET", "/disruptions")[-1]["closed_streets"] == ["row4"] * 800
     assert len(call("GET", "/diversions")["cut_off"]) == len(city.vehicles)
+    remove_disruptions()
+
+
+def check_limit_with_exceptions():
+    """Each of these closes every street, and leaves every span open. Eight fit, and 400 more names."""
+    ordinary = call("GET", "/diversions")
+    streets = sorted({span["street"] for span in city.spans.values()})
+    nothing = {"closed_streets": streets, "except_spans": list(city.spans)}
+    statuses = [send("PUT", f"/disruptions/{number}", nothing)[0] for number in range(9)]
+    assert statuses == [204] * 8 + [409]
+    assert call("GET", "/diversions") == ordinary
+
+    for count, status in [(399, 204), (400, 409)]:
+        last = {"closed_streets": ["row4"], "except_spans": ["8.4-9.4"] * count}
+        assert send("PUT", "/disruptions/last", last)[0] == status
+    assert call("GET", "/disruptions")[-1]["except_spans"] == ["8.4-9.4"] * 399
+    city.check_coverage(call("POST", "/diversions/preview", nothing), last)
     remove_disruptions()
 
 
@@ -102,6 +125,7 @@ def check_any_routes(name, span_count):
 city.RANGES.update({f"{km}km": km * 1_000 for km in range(1, 11)})
 with city.recorded_city():
     check_limit_on_disruptions()
+    check_limit_with_exceptions()
     for name in NAMES:
         for field in LISTS:
             check_any_disruptions(field, name)
