@@ -75,9 +75,7 @@ pub fn Wires.of(
     turns[indexes[connection.from_span]].push(turn)
   }
 
-  closed_streets = ClosedStreets.of(outages)
-  closed_spans = Set.of(outages.flat_map(outage => outage.closed_spans))
-  dead_sections = Set.of(outages.flat_map(outage => outage.dead_sections))
+  losses = Losses.of(outages)
   gates = Set.of(depot_junctions)
   var spans = List<driving.Span>()
   for index, record in records {
@@ -86,11 +84,12 @@ pub fn Wires.of(
       is_as_recorded(span, records[at], depot_junctions, outages) and span.turns == turns[at]
     }
 
+    proof losses_close_the_same(losses, outages, record)
     fields = record.fields.value
     spans.push(driving.Span {
       length_m: fields.length_m,
-      is_closed: closed_streets.close(record) or closed_spans.has(record.name),
-      is_live: fields.section is some(section) and not dead_sections.has(section),
+      is_closed: losses.close(record),
+      is_live: fields.section is some(section) and not losses.dead_sections.has(section),
       can_raise_poles: fields.can_raise_poles,
       ends_at_depot: gates.has(fields.to_junction),
       turns: turns[index],
@@ -121,6 +120,23 @@ spec fn closes(outage: Outage, record: network.Span) -> Bool {
   outage.closed_spans.has(record.name)
     or (outage.closed_streets.has(record.fields.value.street)
       and not outage.except_spans.has(record.name))
+}
+
+// Whatever one more outage excepts, a bus isn't let into someone else's roadwork or shutdown.
+pub proof fn one_more_outage_opens_nothing(
+  before: Wires,
+  after: Wires,
+  connections: [Connection],
+  depot_junctions: [Name],
+  outages: [Outage],
+  added: Outage,
+) {
+  require before.are_of(before.records, connections, depot_junctions, outages)
+  require after.are_of(before.records, connections, depot_junctions, outages + [added])
+  claim every index, span in before.spans {
+    (if span.is_closed { after.spans[index].is_closed })
+      and (if not span.is_live { not after.spans[index].is_live })
+  }
 }
 
 spec fn is_turn_for(
@@ -161,22 +177,100 @@ pub fn Wires.is_disrupted(self, span: Name) -> Bool {
   @spans[index].is_closed or (is_wired and not @spans[index].is_live)
 }
 
-// ## Closed streets
+// ## What the outages take away
 
 // An outage goes by its place in the list. There may be thousands, so a span is only compared with
-// those that close its street, and only until one has no exception for it.
-data ClosedStreets { closers: Map<Name, Set<Size>>, exceptions: List<Set<Name>> }
-
-fn ClosedStreets.of(outages: [Outage]) -> ClosedStreets {
-  var closers = Map<Name, Set<Size>>()
-  for at, outage in outages {
-    for street in outage.closed_streets { closers.get_or_insert(street, Set()).add(at) }
-  }
-
-  ClosedStreets { closers, exceptions: outages.map(outage => Set.of(outage.except_spans)) }
+// the `closers` of its street, and only until one has no exception for it.
+data Losses {
+  closers: Map<Name, Set<Size>>,
+  exceptions: List<Set<Name>>,
+  closed_spans: Set<Name>,
+  dead_sections: Set<Name>,
 }
 
-fn ClosedStreets.close(self, record: network.Span) -> Bool {
+fn Losses.of(outages: [Outage]) -> Losses {
+  claim result.are_of(outages)
+
+  var closed_spans = Set<Name>(), dead_sections = Set<Name>()
+  for at, outage in outages {
+    invariant every name: Name {
+      closed_spans.has(name) == any earlier in outages[..at] { earlier.closed_spans.has(name) }
+    }
+
+    invariant every name: Name {
+      dead_sections.has(name) == any earlier in outages[..at] { earlier.dead_sections.has(name) }
+    }
+
+    closed_spans.extend(outage.closed_spans)
+    dead_sections.extend(outage.dead_sections)
+  }
+
+  exceptions = outages.map(outage => Set.of(outage.except_spans))
+  Losses { closers: closers_of(outages), exceptions, closed_spans, dead_sections }
+}
+
+fn closers_of(outages: [Outage]) -> Map<Name, Set<Size>> {
+  claim are_closers(result, outages)
+
+  var closers = Map<Name, Set<Size>>()
+  for at, outage in outages {
+    invariant are_closers(closers, outages[..at])
+
+    for done, closed in outage.closed_streets {
+      invariant every street: Name {
+        every other: Size {
+          is_closer(closers, street, other)
+            == ((other < at and outages[other].closed_streets.has(street))
+              or (other == at and outage.closed_streets[..done].has(street)))
+        }
+      }
+
+      closers.get_or_insert(closed, Set()).add(at)
+    }
+  }
+
+  closers
+}
+
+fn Losses.close(self, record: network.Span) -> Bool {
+  if @closed_spans.has(record.name) { return true }
   closers = @closers.get(record.fields.value.street) else return false
   closers.any(at => not @exceptions[at].has(record.name))
+}
+
+proof fn losses_close_the_same(losses: Losses, outages: [Outage], record: network.Span) {
+  require losses.are_of(outages)
+  claim if losses.close(record) returns is_closed {
+    is_closed == any outage in outages { closes(outage, record) }
+  }
+
+  prove every at, outage in outages {
+    is_closer(losses.closers, record.fields.value.street, at)
+      == outage.closed_streets.has(record.fields.value.street)
+  }
+
+  prove every at, outage in outages {
+    losses.exceptions[at].has(record.name) == outage.except_spans.has(record.name)
+  }
+}
+
+spec fn Losses.are_of(self, outages: [Outage]) -> Bool {
+  are_closers(@closers, outages) and @exceptions.size == outages.size and every name: Name {
+    (every at, outage in outages { @exceptions[at].has(name) == outage.except_spans.has(name) })
+      and @closed_spans.has(name) == (any outage in outages { outage.closed_spans.has(name) })
+      and @dead_sections.has(name) == (any outage in outages { outage.dead_sections.has(name) })
+  }
+}
+
+spec fn are_closers(closers: Map<Name, Set<Size>>, outages: [Outage]) -> Bool {
+  every street: Name {
+    every at: Size {
+      is_closer(closers, street, at)
+        == (at < outages.size and outages[at].closed_streets.has(street))
+    }
+  }
+}
+
+spec fn is_closer(closers: Map<Name, Set<Size>>, street: Name, at: Size) -> Bool {
+  closers.get(street) is some(places) and places.has(at)
 }
