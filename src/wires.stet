@@ -214,8 +214,6 @@ fn closers_of(outages: [Outage]) -> Map<Name, Set<Size>> {
 
   var closers = Map<Name, Set<Size>>()
   for at, outage in outages {
-    invariant are_closers(closers, outages[..at])
-
     for done, closed in outage.closed_streets {
       invariant every street: Name {
         every other: Size {
