@@ -108,7 +108,7 @@ An exception only counts for its own disruption, so a span that another one clos
 
 ## What's proved
 
-These hold for every report and every preview, of the records that it read. A preview's disruptions are those in force and its own. The numbers are those of the rules in NOTES.md.
+These hold for every report and every preview, of the records that it read. A preview's disruptions are those in force and its own. The numbers are those of the rules in NOTES.md. A bus *serves* a span of its route when it drives it as part of the route, and not as a detour.
 
 **Closures** (src/wires.stet)
 - A span is closed just when some disruption has it in `closed_spans`, or closes its street and doesn't have it in its own `except_spans` (4). A wired span has power just when no disruption has its section in `dead_sections`.
@@ -119,11 +119,11 @@ These hold for every report and every preview, of the records that it read. A pr
 - A type is told `no_way` only if no trip on that type's range keeps the rules below, which include having a way out.
 - A trip's missed stops are those on the parts of the route that it doesn't serve, in the route's order, and once for each call that's missed (5).
 - `added_m` is the trip's length less the route's. The outcome is `keeps_route` just when the trip serves the whole route with no detour.
-- A report's searches share one allowance of ways to compare before they hurry. That a search keeps to its share is only tested.
+- However many routes and types there are, their searches for trips are given shares of one fixed amount of work. That a search cuts its work short once its share is spent is only tested, as is the time that a report takes.
 
 **Each trip that's shown** (src/safety.stet)
 - With no battery, every span is driven with the poles up under a live wire (1). With one, the poles are down wherever there's no live wire.
-- The range that's shown after each span is the type's range less the meters driven off the wire, and is never below zero (2).
+- The range that's shown after each span is the type's range less the meters driven with the poles down, and is never below zero (2).
 - Poles go back up only at a marked place (3), and are up at the end if there's a live wire there.
 - It uses no closed span, takes only recorded turns, and keeps its poles up only through wired ones (4).
 - It goes from the route's first span to its last. It serves the route's parts in order, and only those that it drives.
@@ -131,25 +131,32 @@ These hold for every report and every preview, of the records that it read. A pr
 - Its way out goes on from its last leg, and keeps the same rules on closures, turns, poles and range (12). It stops as soon as the bus is on a live wire or at a depot, and no other way out uses less battery.
 
 **Vehicles** (src/cut_off.stet)
-- A vehicle that has a position is listed as cut off just when no drive from there, by the same rules of the wires and the battery, gets to its depot (6).
+- A vehicle that has a position is listed as cut off just when no drive from there, by the same rules of the wires and the battery, gets to its depot (6). That drive includes the whole of the span that it's on.
 
 **Short turns** (src/round_rules.stet and src/short_turn_reports.stet)
-- Every vehicle type gets up to three, each wholly before the next. It gets none only if there's none for its range and `min_rounds`, even when the search hurries.
-- Each begins with its poles up on a span that has a stop, serves the route in order, and ends on a later span that has a stop. Its legs and its way back keep a trip's rules on closures, turns, poles and range (1 to 4), and the bus can then take the first span again with its poles up.
-- One battery lasts for driving it `rounds` times in a row by those rules, and not once more, or for ever if `rounds` is left out (13). That's at least `min_rounds`.
+- Every vehicle type gets up to three. It gets none only if there's none for its range and `min_rounds`, even if there were too many ways to compare.
+- Each begins with its poles up. Its legs and its way back keep a trip's rules on closures, turns, poles and range (1 to 4), and the bus can then take the first span again with its poles up.
+- One battery lasts for driving it `rounds` times in a row by those rules, and not once more, or for ever if `rounds` is left out (13).
 - A type's missed stops are just the calls that none of its short turns serves, in the route's order (14).
 - `round_m` is its length. `depots` has just those that a vehicle on its first span can get to, with its poles up and the battery that `min_rounds` rounds leave.
 
-Some of those rest on a check of each search's answer, which is listed below.
+Three more rules of short turns are checked on every call. What's proved is that an answer that breaks one is never sent, since the request fails instead.
+- Each begins on a span that has a stop, serves the route in order, and ends on a later span that has a stop.
+- Each of a type's short turns lies wholly before the next.
+- One battery lasts for at least `min_rounds` rounds.
 
 ### Where the proofs stop
 
-They begin with what `Records.load` returns in src/desk.stet or src/short_turn_desk.stet, and end with the report that the handler returns. So they don't cover the SQL, the gathering of its rows into routes and disruptions, or the writing of the JSON. They say that a report is right, but not that one is always sent, or that its trips and short turns are the best. Each trip begins on a full battery, with its poles up if it likes, so nothing is proved about driving one route after another.
+They begin with what `Records.load` returns in src/desk.stet or src/short_turn_desk.stet, and end with the report that the handler returns. So they don't cover the reading of the request, the SQL, the gathering of its rows into routes and disruptions, or the writing of the JSON. They say that a report is right, but not that one is always sent, or that its trips and short turns are the best.
+
+- It isn't proved that a bus can drive a route that isn't reported. It may not be able to, as when an engineer has taken a wire down, or a closure beyond an unwired terminus has left no way out.
+- Nothing is proved about driving one route after another. Each trip begins on a full battery, and may have its poles up on its first span even if that isn't marked.
+- Getting back on a live wire is as far as rule 11 goes. The bus may have no way on from there.
 
 ## What's checked at run time
 
 - Once it has found that a bus can reach a route's end, the server has to come up with a trip. That's checked on every search, and the whole report fails with an error if it doesn't. The same goes for finding each leg of a way out, once it's known that there is one. No test has made either happen.
-- Once it has found that there's a short turn, the server has to come up with one, and with each of its legs. It checks that the search's choice goes in the route's order from one stop to a later one, keeps clear of the type's other short turns, and leaves battery for `min_rounds` rounds. If not, the whole answer fails with an error, which no test has made happen.
+- Once it has found that there's a short turn, the server has to come up with one, and with each of its legs. If it doesn't, or the short turn breaks one of the three rules above that are checked on every call, the whole answer fails with an error. No test has made that happen.
 - At each change, the database checks that a turn leads from the end of one span to the start of the next, that a route follows recorded turns, and that whatever a record names exists. The first of those is what keeps a bus to each span's direction (4).
 - A report that needs more than 30 s or 256 MiB fails with an error.
 
