@@ -1,12 +1,13 @@
 import keys
 import tasks
 import server/db { Schema }
-import server/scenarios { TestClient, kill, start }
+import server/scenarios { Reply, TestClient, kill, start }
 import server/test_db
 import ./database
 import ./husova { all_of_husova, legs_at, told, told_with, with_husova }
 import ./main
 import ./scenes { add_account, add_span, add_town, position, save, with_server }
+import ./network
 
 with scenarios
 with keys.Keys, KeyChecks = scenes.fake_keys()
@@ -296,5 +297,57 @@ test "an excepted span that's moved to another street stays in the list" {
     // The exception is no reason to leave it open when someone else closes its new street.
     save(eva, "/disruptions/market", `{"closed_streets":["Nova"]}`)
     expect told(eva.get("/diversions")) == ["Back [cb]: no_way, no_way"] + all_closed[1..]
+  })
+}
+
+// ## Saving a span that's closed or dead
+
+// Saves a span of the network again, on this street and in this section.
+fn move(engineer: TestClient, span: Str, street: Str, section: Name?) -> Reply {
+  engineer.put("/spans/{span}", json.encode(network.SpanFields {
+    street,
+    from_junction: span[..1],
+    to_junction: span[1..],
+    length_m: 300,
+    section,
+  }))
+}
+
+fn is_refused_for(reply: Reply, disruption: Str) -> Bool {
+  reply.status() == 409 and reply.text_at("error").contains(`"` + disruption + `"`)
+}
+
+test "a closed span can only be moved to a street that's closed too" {
+  with_husova(eva => {
+    save(eva, "/disruptions/works", all_of_husova)
+    before = eva.get("/spans").body
+    expect is_refused_for(move(eva, "cb", "Pekarska", "A"), "works")
+    expect eva.get("/spans").body == before and told(eva.get("/diversions")) == all_closed
+
+    add_span(eva, "cb", "Husova", 350, "A")
+    save(eva, "/disruptions/works", `{"closed_streets":["Husova","Pekarska"]}`)
+    expect move(eva, "cb", "Pekarska", "A").status() == 204
+    expect told(eva.get("/diversions")) == all_closed
+  })
+}
+
+test "a span can't leave a dead section for a live one, or for none" {
+  with_husova(eva => {
+    save(eva, "/disruptions/works", `{"dead_sections":["M"]}`)
+    expect is_refused_for(move(eva, "cd", "Husova", "A"), "works")
+    expect is_refused_for(move(eva, "cd", "Husova", none), "works")
+    expect move(eva, "cd", "Pekarska", "M").status() == 204
+    expect eva.delete("/disruptions/works").status() == 204
+    expect move(eva, "cd", "Pekarska", "A").status() == 204
+  })
+}
+
+test "a span may leave a closed street if it was open, or is closed by name" {
+  with_husova(eva => {
+    works = `{"closed_streets":["Husova"],"closed_spans":["cd"],"except_spans":["bc"]}`
+    save(eva, "/disruptions/works", works)
+    expect move(eva, "bc", "Pekarska", "A").status() == 204
+    expect move(eva, "cd", "Pekarska", "M").status() == 204
+    expect is_refused_for(move(eva, "dc", "Pekarska", "A"), "works")
   })
 }
