@@ -1,13 +1,14 @@
 import keys
+import random { Rng }
 import tasks
-import server/db { Schema }
+import server/db { Db, Schema }
 import server/scenarios { Reply, TestClient, kill, start }
 import server/test_db
 import ./database
 import ./husova { all_of_husova, legs_at, told, told_with, with_husova }
 import ./main
 import ./scenes { add_account, add_span, add_town, position, save, with_server }
-import ./network
+import ./network { SpanFields }
 
 with scenarios
 with keys.Keys, KeyChecks = scenes.fake_keys()
@@ -304,7 +305,7 @@ test "an excepted span that's moved to another street stays in the list" {
 
 // Saves a span of the network again, on this street and in this section.
 fn move(engineer: TestClient, span: Str, street: Str, section: Name?) -> Reply {
-  engineer.put("/spans/{span}", json.encode(network.SpanFields {
+  engineer.put("/spans/{span}", json.encode(SpanFields {
     street,
     from_junction: span[..1],
     to_junction: span[1..],
@@ -349,5 +350,110 @@ test "a span may leave a closed street if it was open, or is closed by name" {
     expect move(eva, "bc", "Pekarska", "A").status() == 204
     expect move(eva, "cd", "Pekarska", "M").status() == 204
     expect is_refused_for(move(eva, "dc", "Pekarska", "A"), "works")
+  })
+}
+
+// The names of the disruptions that close a span, and of those that cut its power.
+fn holders(saved: Map<Name, Outage>, span: Name, at: SpanFields) -> [List<Name>; 2] {
+  closers = saved.keys().filter(name => {
+    saved[name].closed_spans.has(span)
+      or (saved[name].closed_streets.has(at.street) and not saved[name].except_spans.has(span))
+  })
+
+  [closers, saved.keys().filter(name => saved[name].dead_sections.any(dead => at.section == dead))]
+}
+
+fn some_of(edit rng: Rng, names: [Name], chance: F64) -> List<Name> {
+  var chosen = List<Name>()
+  for name in names {
+    if rng.chance(chance) { chosen.push(name) }
+  }
+
+  chosen
+}
+
+test "a span is refused just when saving it would end its closure or its shutdown" {
+  set_time_limit(120s)
+  with_server(() => {
+    eva = add_account("eva", "engineer")
+    for number, span in ["ab", "bc", "ca"] { add_span(eva, span, "S{number}", 300, "P{number}") }
+    var spans = Map.of(
+      json.decode<List<network.Span>>(eva.get("/spans").body),
+      it => (it.name, it.fields.value),
+    )
+    var rng = random.new(1), saved = Map<Name, Outage>(), seen = Map<(Bool, Bool, Int), Int>()
+    for _ in 0..60 {
+      name: Name = "works{rng.below(3)}"
+      outage = Outage {
+        closed_streets: some_of(edit rng, ["S0", "S1", "S2"], 0.3),
+        closed_spans: some_of(edit rng, spans.keys(), 0.05),
+        dead_sections: some_of(edit rng, ["P0", "P1", "P2"], 0.2),
+        except_spans: some_of(edit rng, spans.keys(), 0.2),
+      }
+
+      if eva.put("/disruptions/{name}", json.encode(outage)).status() == 204 {
+        saved[name] = outage
+      }
+
+      for span in spans.keys() {
+        section: Name? = if rng.chance(0.8) { "P{rng.below(3)}" } else { none }
+        moved = SpanFields { ..spans[span], street: "S{rng.below(3)}", section }
+        (before, after) = (holders(saved, span, spans[span]), holders(saved, span, moved))
+        in_the_way = [0, 1].filter(kind => after[kind].is_empty()).flat_map(kind => before[kind])
+
+        reply = eva.put("/spans/{span}", json.encode(moved))
+        if in_the_way.is_empty() {
+          expect reply.status() == 204
+          spans[span] = moved
+        } else {
+          expect in_the_way.any(holder => is_refused_for(reply, holder))
+        }
+
+        seen.increment((before[0].is_empty(), before[1].is_empty(), reply.status()))
+      }
+
+      expect json.decode<List<network.Span>>(eva.get("/spans").body).map(it => it.fields.value)
+        == spans.values()
+    }
+
+    // Spans that were closed, dead and both have each been accepted and refused.
+    expect seen.size == 7
+  })
+}
+
+// Keeps anyone else from writing the span's row for two seconds.
+fn hold_span(name: Str) {
+  with Db = test_db.of_scene() {
+    db.transaction_no_retry(tx => {
+      _ = tx.one<Text>("select name from span where name = {name} for share")
+      scenarios.wait(2s)
+    })
+  }
+}
+
+test "a span's save that's held up heeds a disruption that's changed meanwhile" {
+  // Each of these is what makes moving cd to Pekarska and into A a way of reopening it.
+  (earlier, method, body) = each(
+    (`{"closed_spans":["ab"]}`, "PUT", all_of_husova),
+    (`{"closed_spans":["ab"]}`, "PUT", `{"dead_sections":["M"]}`),
+    (`{"closed_streets":["Pekarska"]}`, "PUT", `{"closed_spans":["ab"]}`),
+    (`{"closed_streets":["Pekarska"]}`, "DELETE", ""),
+  )
+  with_husova(eva => {
+    dan = add_account("dan", "dispatcher")
+    save(dan, "/disruptions/works", earlier)
+    if earlier.contains("Pekarska") { save(dan, "/disruptions/fair", all_of_husova) }
+    before = eva.get("/spans").body
+
+    // The engineer begins first, and has to wait for the row until the dispatcher has an answer.
+    statuses = tasks.map_index(3, who => {
+      scenarios.wait(500ms * who)
+      if who == 1 { return move(eva, "cd", "Pekarska", "A").status() }
+      if who == 2 { return dan.call(method, "/disruptions/works", body).status() }
+      hold_span("cd")
+      0
+    })
+
+    expect statuses[1..] == [409, 204] and eva.get("/spans").body == before
   })
 }
