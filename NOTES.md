@@ -24,6 +24,8 @@ None.
 14. Every call at a stop is either served by one of a type's short turns or listed as missed.
 15. A disruption that's refused changes nothing.
 16. Disruptions that an older build saved are still there after an upgrade.
+17. Saving a span never reopens it or gives it power while a disruption has it closed or dead, even
+    if the two are saved at the same moment.
 
 ## Other rules that a user would notice
 - A battery never recharges. A bus begins its route with its type's whole range, and that has to
@@ -65,6 +67,8 @@ None.
 - A span in `except_spans` that an engineer moves to another street stays in the list. It's still
   left open if that disruption closes its new street too. If not, the entry does nothing, and saving
   the same body again gets 409.
+- A closed span may be moved to any street where some disruption still closes it, and a dead one to
+  any dead section, even another disruption's. A span that's both has to stay both.
 - A route is reported only if one of its spans is closed or has lost its power. It's then reported
   for every vehicle type, including those that couldn't drive it on an ordinary day.
 - Stops are served in the route's order. One that a detour passes out of order counts as missed.

@@ -96,13 +96,19 @@ Record a ring route without its first span again at its end. A round's last span
 
 A name has up to 100 characters, with no slash, and doesn't begin with a space or a dot. A span is up to 100 km, a range up to 1,000 km, and a route up to 1,000 spans and 1,000 stops. A bad or unknown field gets 400. Naming something that isn't recorded, breaking a connection or a route, or removing what's in use gets 409. So does a disruption that would bring the lists of all those in force to over 20,000 names, counting repeats.
 
+### Changing a span that's closed or dead
+
+Saving a span gets 409 if that would leave a closed span open, or give a span in a dead section a live section or none. The error names a disruption that's in the way. So to rename a closed street, first have a dispatcher add the new name to the disruption.
+
+The desk can't know that a new span replaces an old one. **When you split a closed span, add the new spans to the disruption,** or they'll be open unless their street is closed.
+
 ### Leaving part of a street open
 
 A disruption's `except_spans` are the spans of its `closed_streets` that stay open, by the usual rules of turns, poles, power and range. Both previews take the list too.
 
     api PUT /disruptions/roadwork '{"closed_streets":["Husova"],"except_spans":["bc"]}'
 
-Each name has to be a recorded span that's on one of that body's `closed_streets` and isn't in its `closed_spans`, or the request gets 409. A span that's in the list can't be removed. It can be changed, even to another street, and stays in the list.
+Each name has to be a recorded span that's on one of that body's `closed_streets` and isn't in its `closed_spans`, or the request gets 409. A span that's in the list can't be removed. It can be changed, even to another street unless that would lift another disruption's closure, and stays in the list.
 
 An exception only counts for its own disruption, so a span that another one closes stays closed. A preview adds a disruption and replaces none, so it can't show a span reopening on a street that a saved one closes.
 
@@ -171,6 +177,7 @@ They begin with what `Records.load` returns in src/desk.stet or src/short_turn_d
 - That a token stops working when the desk says that its account was removed or its token replaced (10).
 - That the most disruptions that are accepted, and routes with the most stops, can still be listed and reported on (9). test/large_records.py tries each list with the shortest names and the longest.
 - That a bad `except_spans` is refused. The decision is proved for the spans that were looked up, but looking them up and sending the 409 are only tested.
+- That saving a span never reopens it or gives it power (17). Given the span and the disruptions that were read, it's proved that a disruption is found in the way just when the save would do either, and that it's one that has the span closed or dead. Reading them, skipping that for a save that keeps its street and section, sending the 409 and a race with a dispatcher are only tested.
 - That a refused disruption changes nothing, even if the database or the server fails (15), and that those saved before there were exceptions are still there (16).
 - The other refusals, and requests that race.
 - Speed. test/city.py drives every proposed trip and its way out in a city of 2,400 spans, and works out for itself which routes are disrupted and which vehicles are cut off. A report there takes up to about 2 s on four cores. test/short_turns.py drives the short turns of four of its routes, one of which has 1,000 different spans and 1,000 stops.

@@ -506,6 +506,7 @@ test "the server reports on just the records that were last saved" {
       for number in 0..3 { save(eva, "{prefix}{number}") }
     }
 
+    save(eva, "/streets/Empty")
     var rng = random.new(3), outcomes = Set<route_reports.Outcome>(), cut_off_count = 0
     for _ in 0..12 {
       outages = List.filled_by(2, _ => random_outage(edit rng))
@@ -523,6 +524,11 @@ test "the server reports on just the records that were last saved" {
       }
 
       cut_off_count += expected.cut_off.size
+
+      // The next town's spans can't be saved over ones that are closed or dead.
+      for number in 0..2 {
+        save(eva, "/disruptions/{number}", `{"closed_streets":["Empty"]}`)
+      }
     }
 
     expect outcomes.size == 3 and 10 < cut_off_count < 60

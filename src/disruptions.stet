@@ -8,7 +8,9 @@ import server/row
 import server/verbs { Verbs }
 import ./access { Dispatcher }
 import ./names { Name }
+import ./network { Span }
 import ./refusals
+import ./wires
 
 pub fn add_routes(edit router: access.Router) {
   router.query("GET /disruptions", list_disruptions)
@@ -83,11 +85,13 @@ pub fn in_force(edit tx: Tx) -> List<Outage> {
   targets(edit tx).chunks_by(target => target.name).map(its_targets => Outage.of(its_targets))
 }
 
-fn list_disruptions(_: Dispatcher, edit tx: Tx) -> List<Disruption> {
+fn saved(edit tx: Tx) -> List<Disruption> {
   targets(edit tx).group_by(target => target.name).map((name, its_targets) => {
     Disruption { name, outage: format.Flat(Outage.of(its_targets)) }
   })
 }
+
+fn list_disruptions(_: Dispatcher, edit tx: Tx) -> List<Disruption> { saved(edit tx) }
 
 // Every report reads all of the targets, so too many would leave every dispatcher without one. This
 // is enough to close each span of a very large city twice over.
@@ -102,6 +106,7 @@ fn put_disruption(_: Dispatcher, edit tx: Tx, name: Name, outage: Outage) {
     fail error.bad_request("Name a street, a span or a power section.")
   }
 
+  order_with_span_changes(edit tx)
   tx.execute("delete from disruption where name = {name}")
   if row.required(tx.one<Int>("select count(*) from disruption")) + rows.size > max_targets {
     fail error.conflict(
@@ -117,5 +122,64 @@ fn put_disruption(_: Dispatcher, edit tx: Tx, name: Name, outage: Outage) {
 }
 
 fn delete_disruption(_: Dispatcher, edit tx: Tx, name: Name) {
+  order_with_span_changes(edit tx)
   tx.must_change("delete from disruption where name = {name}")
+}
+
+// ## Saving a span that's closed or dead
+
+// Only a dispatcher ends a closure or a shutdown, so this refuses an engineer's change that would.
+pub fn check_span_change(edit tx: Tx, before: Span, after: Span) {
+  (was, now) = (before.fields.value, after.fields.value)
+  if was.street == now.street and was.section == now.section { return }
+
+  holder = in_the_way(saved(edit tx), before, after) else return
+  fail error.with_sentence(
+    error.conflict(code: "disrupted"),
+    `This would take the span out of the disruption "{name}".`,
+    [("name", Text(holder.name))],
+  )
+}
+
+// Every change to the disruptions calls this. A span's save that had already checked them could
+// otherwise commit after the dispatcher's 204, since Postgres would count it as the earlier of the
+// two. Once each has read what the other writes, one of them is run again.
+fn order_with_span_changes(edit tx: Tx) { _ = tx.one<Int>("select count(*) from span") }
+
+// A disruption that has the span closed or dead, where none would after the change.
+fn in_the_way(all: [Disruption], before: Span, after: Span) -> Disruption? {
+  spec reopens = are_closing(all, before) and not are_closing(all, after)
+  spec restores = are_cutting_power(all, before) and not are_cutting_power(all, after)
+  claim (result is not none) == (reopens or restores)
+  claim if result is some(named) {
+    all.has(named)
+      and ((reopens and wires.closes(named.outage.value, before))
+        or (restores and wires.cuts_power(named.outage.value, before)))
+  }
+
+  if not all.any(it => it.closes(after))
+      and all.first_where(it => it.closes(before)) is some(closer) {
+    return closer
+  }
+
+  if all.any(it => it.cuts_power(after)) { return none }
+  all.first_where(it => it.cuts_power(before))
+}
+
+fn Disruption.closes(self, span: Span) -> Bool {
+  outage = @outage.value
+  if outage.closed_spans.has(span.name) { return true }
+  outage.closed_streets.has(span.fields.value.street) and not outage.except_spans.has(span.name)
+}
+
+fn Disruption.cuts_power(self, span: Span) -> Bool {
+  @outage.value.dead_sections.has(span.fields.value.section else return false)
+}
+
+spec fn are_closing(all: [Disruption], span: Span) -> Bool {
+  any disruption in all { wires.closes(disruption.outage.value, span) }
+}
+
+spec fn are_cutting_power(all: [Disruption], span: Span) -> Bool {
+  any disruption in all { wires.cuts_power(disruption.outage.value, span) }
 }

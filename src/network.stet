@@ -6,6 +6,7 @@ import sql { Row }
 import server/db { Tx }
 import server/verbs { Verbs }
 import ./access { Dispatcher, Engineer }
+import ./disruptions
 import ./driving { Length }
 import ./names { Name }
 import ./refusals
@@ -89,6 +90,10 @@ fn list_spans(_: Dispatcher, edit tx: Tx) -> List<Span> { spans(edit tx) }
 fn put_span(_: Engineer, edit tx: Tx, name: Name, span: SpanFields) {
   if span.can_raise_poles and span.section is none {
     fail error.bad_request("Poles can't be raised on a span that has no wire.")
+  }
+
+  if tx.one<Span>("select * from span where name = {name}") is some(before) {
+    disruptions.check_span_change(edit tx, before, Span { name, fields: format.Flat(span) })
   }
 
   tx.execute("""

@@ -1,9 +1,11 @@
-// The database's foreign keys keep the records consistent. This tells a caller which one they
-// broke.
+// Tells a caller why a request was refused. The database's foreign keys keep the records
+// consistent, so that's often which one they broke.
 import error
+import json
 import server/http
 
 pub fn respond(request: http.Request, failure: error.Error) -> http.Response {
+  if failure.sentence() is some((sentence, values)) { return naming(failure, sentence, values) }
   :foreign_key(key) = failure.cause else return http.json_errors(request, failure)
   refusal = if request.method == "DELETE" {
     error.conflict("Another record still refers to this one.", code: "in_use")
@@ -12,6 +14,14 @@ pub fn respond(request: http.Request, failure: error.Error) -> http.Response {
   }
 
   http.json_errors(request, refusal)
+}
+
+// An error's own message is logged, so it can't hold a name that people chose. Its sentence can.
+fn naming(failure: error.Error, sentence: Str, values: [(Text, Text)]) -> http.Response {
+  var message = Text(sentence)
+  for (placeholder, value) in values { message = message.replace("\{{placeholder}}", value) }
+  body = json.object().text("error", message).text("code", failure.client_code()).finish()
+  http.json(failure.status, body)
 }
 
 // The refusal of a record that breaks the foreign key with this name.

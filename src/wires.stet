@@ -116,10 +116,14 @@ spec fn is_as_recorded(
 }
 
 // An exception only counts against the streets that its own outage closes.
-spec fn closes(outage: Outage, record: network.Span) -> Bool {
+pub spec fn closes(outage: Outage, record: network.Span) -> Bool {
   outage.closed_spans.has(record.name)
     or (outage.closed_streets.has(record.fields.value.street)
       and not outage.except_spans.has(record.name))
+}
+
+pub spec fn cuts_power(outage: Outage, record: network.Span) -> Bool {
+  record.fields.value.section is some(section) and outage.dead_sections.has(section)
 }
 
 // Whatever one more outage excepts, a bus isn't let into someone else's roadwork or shutdown.
