@@ -3,6 +3,7 @@ import keys
 import random { Rng }
 import tasks
 import server/scenarios { Reply, TestClient }
+import ./husova { legs_at, told_with, with_husova }
 import ./scenes { add_account, add_fleet, add_span, add_town, position, save, with_server }
 
 with scenarios
@@ -376,6 +377,52 @@ test "a terminus that was never wired needs a way out too" {
     expect told(eva, "Long", 799) == "no_way"
     expect told(eva, "Long", 800)
       == "diverted, 700 m: xy up 800, ya-ring up 800, ab up 800, bc down 400; out [cb down 0, ba up 0]"
+  })
+}
+
+// ## A route that loses its way out
+
+// Out ends on de, which has no wire, and a bus gets back on one by turning into ed.
+fn with_unwired_terminus(scene: fn(TestClient)) {
+  with_husova(eva => {
+    add_span(eva, "de", "Lidicka", 300, none)
+    add_span(eva, "ed", "Lidicka", 300, "A", can_raise_poles: true)
+    save(eva, "/connections/de/ed", `{"is_wired":false}`)
+    scene(eva)
+  })
+}
+
+const ed_closed: Str = `{"closed_spans":["ed"]}`
+
+test "a route is reported when its way out is closed, unless it ends at a depot" {
+  with_unwired_terminus(eva => {
+    expect husova.told(eva.get("/diversions")).is_empty()
+    previewed = eva.post("/diversions/preview", ed_closed)
+    expect told_with(eva, ed_closed) == ["Back [ed]: no_way, no_way", "Out []: no_way, no_way"]
+    expect eva.get("/diversions").body == previewed.body
+
+    save(eva, "/depots/East", `{"junction":"e"}`)
+    expect told_with(eva, ed_closed) == ["Back [ed]: no_way, no_way"]
+  })
+}
+
+test "a route is reported when its way out needs more battery, and not when it needs no more" {
+  with_unwired_terminus(eva => {
+    add_span(eva, "dc", "Husova", 300, "A", can_raise_poles: true)
+    save(
+      eva,
+      "/spans/loop",
+      `{"street":"Pekarska","from_junction":"e","to_junction":"d","length_m":100}`,
+    )
+    for pair in ["de/loop", "loop/dc"] { save(eva, "/connections/{pair}", `{"is_wired":false}`) }
+
+    expect told_with(eva, ed_closed) == ["Back [ed]: no_way, no_way", "Out []: no_way, keeps_route"]
+    reply = eva.get("/diversions")
+    trip = "routes.1.vehicle_types.1.trip"
+    expect legs_at(reply, "{trip}.legs") == "ab up 400, bc up 400, cd up 400, de down 100"
+    expect legs_at(reply, "{trip}.way_out") == "loop down 0, dc up 0"
+
+    expect told_with(eva, `{"closed_spans":["loop"]}`).is_empty()
   })
 }
 
