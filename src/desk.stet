@@ -52,9 +52,13 @@ fn Records.load(edit tx: Tx) -> Records {
 // Whether this is a true report on these records, with these outages in force.
 spec fn Records.is_answer(self, outages: [Outage], sent: Report) -> Bool {
   any today: Wires {
-    today.are_of(@spans, @connections, @depot_junctions, outages)
-      and route_reports.cover(today, @routes, @vehicle_types, sent.routes)
-      and cut_off.are_listed(today, @vehicles_out, sent.cut_off)
+    any ordinary: Wires {
+      today.are_of(@spans, @connections, @depot_junctions, outages)
+        and ordinary.are_of(@spans, @connections, @depot_junctions, [])
+        and route_reports.cover(today, @routes, @vehicle_types, sent.routes)
+        and route_reports.leave_no_bus_stranded(ordinary, today, @routes, sent.routes)
+        and cut_off.are_listed(today, @vehicles_out, sent.cut_off)
+    }
   }
 }
 

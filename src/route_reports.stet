@@ -194,6 +194,36 @@ spec fn is_touched(wires: Wires, route: Route) -> Bool {
   any stretch in route.path { wires.has_lost(stretch.span) }
 }
 
+// However a bus could end a route and get out on an ordinary day, it still can, or else the route
+// is reported.
+pub spec fn leave_no_bus_stranded(
+  ordinary: Wires,
+  today: Wires,
+  routes: [Route],
+  sent: [RouteReport],
+) -> Bool {
+  every route in routes {
+    every leg: driving.Leg {
+      if ends_trip(ordinary, route, leg) and is_newly_stranded(ordinary, today, leg) {
+        any reported in sent { reported.route == route.name }
+      }
+    }
+  }
+}
+
+// It's on the route's last span, with its poles up just if there's a live wire there.
+spec fn ends_trip(wires: Wires, route: Route, leg: driving.Leg) -> Bool {
+  route.path.last() is some(last)
+    and wires.records.get(leg.span) is some(record)
+    and record.name == last.span
+    and wires.spans.get(leg.span) is some(span)
+    and (leg.poles == :up) == span.is_live
+}
+
+spec fn is_newly_stranded(ordinary: Wires, today: Wires, leg: driving.Leg) -> Bool {
+  safety.can_get_out(ordinary.spans, leg) and not safety.can_get_out(today.spans, leg)
+}
+
 // It has advice for each vehicle type, in the types' order.
 spec fn is_report_on(wires: Wires, route: Route, types: [VehicleType], sent: RouteReport) -> Bool {
   sent.route == route.name
