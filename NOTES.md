@@ -26,6 +26,7 @@ None.
 16. Disruptions that an older build saved are still there after an upgrade.
 17. Saving a span never reopens it or gives it power while a disruption has it closed or dead, even
     if the two are saved at the same moment.
+18. A dispatcher is told of every route that the disruptions leave without the way out that it had.
 
 ## Other rules that a user would notice
 - A battery never recharges. A bus begins its route with its type's whole range, and that has to
@@ -69,8 +70,10 @@ None.
   the same body again gets 409.
 - A closed span may be moved to any street where some disruption still closes it, and a dead one to
   any dead section, even another disruption's. A span that's both has to stay both.
-- A route is reported only if one of its spans is closed or has lost its power. It's then reported
-  for every vehicle type, including those that couldn't drive it on an ordinary day.
+- A route that's reported is reported for every vehicle type, including those that couldn't drive it
+  on an ordinary day, and those that have battery to spare for a longer way out.
+- A route that has no way out even with no disruptions isn't reported for that. A way out that needs
+  over 1,000 km of battery counts as none, since no type can have that range.
 - Stops are served in the route's order. One that a detour passes out of order counts as missed.
 - Missed stops are listed in the route's order. A stop that a route serves more than once is listed
   for each call that's missed, even if another is made.

@@ -56,6 +56,8 @@ Every request but `GET /healthz` needs a bearer token. The roles are `dispatcher
 | `POST /accounts`, `GET /accounts`, `DELETE /accounts/:id` | For admins. An account has a `name` and a `role` |
 | `POST /accounts/:id/token` | For admins. Gives the account a new token, and ends its last |
 
+A route is reported if any of its spans is closed or has lost its power, and those are its `disrupted_spans`. It's also reported if its last span is unwired, and the way out from there needs more battery than with no disruptions at all, or is gone. Its `disrupted_spans` may then be empty.
+
 An `outcome` is `keeps_route` (on the battery), `diverted` or `no_way`. `added_m` is negative if the trip is shorter than the route. Both reports on diversions take `?stop_worth_m=`, which is how many meters of detour one more stop is worth, from 1 to 100,000 (1,000 by default). `is_best` is false if there were too many ways to compare them all, which happens sooner when many routes and types are in one report. The trip is then as safe as any other, but there may be a better one.
 
 A trip that ends with its poles down, on a dead or unwired span, has a `way_out`. That's the drive onward that uses the least battery to get the bus back on a live wire, or to the junction of any depot. Its legs are like the trip's, but count toward nothing else in it. It's empty if the trip ends with its poles up or at a depot. A trip with no way out is never proposed.
@@ -121,7 +123,8 @@ These hold for every report and every preview, of the records that it read. A pr
 - So one more disruption never opens a span or gives it power, whatever it excepts.
 
 **Routes** (src/route_reports.stet)
-- A route is reported just when one of its spans is closed or has lost its power, and it then has advice for every vehicle type.
+- A route is reported just when one of its spans is closed or has lost its power, or its last span is unwired and some battery that gets a bus out from there with no disruptions no longer does. It then has advice for every vehicle type.
+- So wherever a route ends, a bus that could finish it and get out with no disruptions can still get out on the same battery, or else the route is reported (18).
 - A type is told `no_way` only if no trip on that type's range keeps the rules below, which include having a way out.
 - A trip's missed stops are those on the parts of the route that it doesn't serve, in the route's order, and once for each call that's missed (5).
 - `added_m` is the trip's length less the route's. The outcome is `keeps_route` just when the trip serves the whole route with no detour.
@@ -155,7 +158,7 @@ Three more rules of short turns are checked on every call. What's proved is that
 
 They begin with what `Records.load` returns in src/desk.stet or src/short_turn_desk.stet, and end with the report that the handler returns. So they don't cover the reading of the request, the SQL, the gathering of its rows into routes and disruptions, or the writing of the JSON. They say that a report is right, but not that one is always sent, or that its trips and short turns are the best.
 
-- It isn't proved that a bus can drive a route that isn't reported. It may not be able to, as when an engineer has taken a wire down, or a closure beyond an unwired terminus has left no way out.
+- It isn't proved that a bus can drive a route that isn't reported. It may not be able to, as when an engineer has taken a wire down, or there's no way out even with no disruptions.
 - Nothing is proved about driving one route after another. Each trip begins on a full battery, and may have its poles up on its first span even if that isn't marked.
 - Getting back on a live wire is as far as rule 11 goes. The bus may have no way on from there.
 
@@ -180,7 +183,7 @@ They begin with what `Records.load` returns in src/desk.stet or src/short_turn_d
 - That saving a span never reopens it or gives it power (17). Given the span and the disruptions that were read, it's proved that a disruption is found in the way just when the save would do either, and that it's one that has the span closed or dead. Reading them, skipping that for a save that keeps its street and section, sending the 409 and a race with a dispatcher are only tested.
 - That a refused disruption changes nothing, even if the database or the server fails (15), and that those saved before there were exceptions are still there (16).
 - The other refusals, and requests that race.
-- Speed. test/city.py drives every proposed trip and its way out in a city of 2,400 spans, and works out for itself which routes are disrupted and which vehicles are cut off. A report there takes up to about 2 s on four cores. test/short_turns.py drives the short turns of four of its routes, one of which has 1,000 different spans and 1,000 stops.
+- Speed. test/city.py drives every proposed trip and its way out in a city of 2,400 spans, and works out for itself which routes have to be reported and which vehicles are cut off. A report there takes up to about 2 s on four cores. test/short_turns.py drives the short turns of four of its routes, one of which has 1,000 different spans and 1,000 stops.
 
 ## Where it gets too slow
 

@@ -55,7 +55,7 @@ spec fn Records.is_answer(self, outages: [Outage], sent: Report) -> Bool {
     any ordinary: Wires {
       today.are_of(@spans, @connections, @depot_junctions, outages)
         and ordinary.are_of(@spans, @connections, @depot_junctions, [])
-        and route_reports.cover(today, @routes, @vehicle_types, sent.routes)
+        and route_reports.cover(ordinary, today, @routes, @vehicle_types, sent.routes)
         and route_reports.leave_no_bus_stranded(ordinary, today, @routes, sent.routes)
         and cut_off.are_listed(today, @vehicles_out, sent.cut_off)
     }
@@ -69,11 +69,11 @@ spec fn Records.is_preview(self, planned: Outage, sent: Report) -> Bool {
 fn Records.report(self, stop_worth: StopWorth) -> Report {
   claim @is_answer(@outages, result)
 
+  ordinary = Wires.of(@spans, @connections, @depot_junctions, [])
   today = Wires.of(@spans, @connections, @depot_junctions, @outages)
-  Report {
-    routes: route_reports.reports(today, @routes, @vehicle_types, stop_worth),
-    cut_off: cut_off.vehicles(today, @vehicles_out),
-  }
+  routes = route_reports.reports(ordinary, today, @routes, @vehicle_types, stop_worth)
+  proof route_reports.cover_strands_no_bus(ordinary, today, @routes, @vehicle_types, routes)
+  Report { routes, cut_off: cut_off.vehicles(today, @vehicles_out) }
 }
 
 // This runs after the snapshot has ended, so that it holds neither a connection nor the core.

@@ -5,6 +5,7 @@ import ./diversion { Course, Found, Step, StopWorth, Stretch }
 import ./driving { Poles }
 import ./fleet { VehicleType }
 import ./names { Name }
+import ./reach { Arrival }
 import ./safety
 import ./way_out { WaysOut }
 import ./wires { Wires }
@@ -42,26 +43,56 @@ pub data Leg is Json {
 const search_patience = 300_000
 const report_patience = 20_000_000
 
+// `ordinary` has the same records as `wires`, and no outage.
 pub fn reports(
+  ordinary: Wires,
   wires: Wires,
   routes: [Route],
   types: [VehicleType],
   stop_worth: StopWorth,
 ) -> List<RouteReport> {
-  claim cover(wires, routes, types, result)
+  claim cover(ordinary, wires, routes, types, result)
 
   // However many routes and types there are, no search is allowed more than its share.
   claim before Course.find_trip(patience: allowed) {
-    allowed * routes.count(route => is_touched(wires, route)) * types.size <= report_patience
+    allowed * routes.count(route => is_touched(ordinary, wires, route)) * types.size
+      <= report_patience
   }
 
-  touched = routes.count(route => route.path.any(stretch => wires.is_disrupted(stretch.span)))
+  (usual_ways_out, ways_out) = (WaysOut.of(ordinary.spans), WaysOut.of(wires.spans))
+  touched = routes.count(route => needs_report(ordinary, usual_ways_out, wires, ways_out, route))
   patience = min(search_patience, report_patience / max(touched * types.size, 1))
-  ways_out = WaysOut.of(wires.spans)
-  routes.filter_map(route => report(wires, ways_out, route, types, stop_worth, patience))
+  routes.filter_map(route => {
+    if not needs_report(ordinary, usual_ways_out, wires, ways_out, route) { return none }
+    some(report(wires, ways_out, route, types, stop_worth, patience))
+  })
 }
 
-// Returns none for a route that the outage doesn't touch.
+fn needs_report(
+  ordinary: Wires,
+  usual_ways_out: WaysOut,
+  wires: Wires,
+  ways_out: WaysOut,
+  route: Route,
+) -> Bool {
+  proved require usual_ways_out.are_on(ordinary.spans) and ways_out.are_on(wires.spans)
+  claim result == is_touched(ordinary, wires, route)
+
+  if route.path.any(stretch => wires.is_disrupted(stretch.span)) { return true }
+  last = wires.index_of(route.path[route.path.size - 1].span)
+  if wires.records[last].fields.value.section is not none { return false }
+
+  arrival = Arrival { span: last, poles: :down }
+  usual_m = usual_ways_out.reserve_at(arrival, proof_only(ordinary.spans)) else return false
+  needed_m = ways_out.reserve_at(arrival, proof_only(wires.spans))
+
+  // A bus with just the usual reserve is the first to be stranded.
+  spec barely = driving.Leg { span: last, poles: :down, battery_m: usual_m }
+  prove safety.can_get_out(ordinary.spans, barely)
+  prove safety.can_get_out(wires.spans, barely) == (needed_m is some(needed) and needed <= usual_m)
+  not (needed_m is some(needed) and needed <= usual_m)
+}
+
 fn report(
   wires: Wires,
   ways_out: WaysOut,
@@ -69,18 +100,18 @@ fn report(
   types: [VehicleType],
   stop_worth: StopWorth,
   patience: Size,
-) -> RouteReport? {
+) -> RouteReport {
   proved require ways_out.are_on(wires.spans)
-  claim (result is not none) == is_touched(wires, route)
-  claim if result is some(sent) { is_report_on(wires, route, types, sent) }
-
-  disrupted_spans = disrupted_spans_of(wires, route)
-  if disrupted_spans.is_empty() { return none }
+  claim is_report_on(wires, route, types, result)
 
   course = Course.of(wires.spans, ways_out, path_of(wires, route))
   vehicle_types =
     types.map(vehicle_type => advise(wires, ways_out, course, vehicle_type, stop_worth, patience))
-  RouteReport { route: route.name, disrupted_spans, vehicle_types }
+  RouteReport {
+    route: route.name,
+    disrupted_spans: disrupted_spans_of(wires, route),
+    vehicle_types,
+  }
 }
 
 fn disrupted_spans_of(wires: Wires, route: Route) -> List<Name> {
@@ -180,18 +211,29 @@ pub fn missed_stops(path: [Stretch], steps: [Step]) -> List<Text> {
 
 // Every route that the outage touches is reported on, and no other.
 pub spec fn cover(
+  ordinary: Wires,
   wires: Wires,
   routes: [Route],
   types: [VehicleType],
   sent: [RouteReport],
 ) -> Bool {
-  touched = routes.filter(route => is_touched(wires, route))
+  touched = routes.filter(route => is_touched(ordinary, wires, route))
   sent.size == touched.size
     and every at, route in touched { is_report_on(wires, route, types, sent[at]) }
 }
 
-spec fn is_touched(wires: Wires, route: Route) -> Bool {
-  any stretch in route.path { wires.has_lost(stretch.span) }
+spec fn is_touched(ordinary: Wires, wires: Wires, route: Route) -> Bool {
+  (any stretch in route.path { wires.has_lost(stretch.span) }) or any leg: driving.Leg {
+    ends_unwired(wires, route, leg) and is_newly_stranded(ordinary, wires, leg)
+  }
+}
+
+spec fn ends_unwired(wires: Wires, route: Route, leg: driving.Leg) -> Bool {
+  route.path.last() is some(last)
+    and wires.records.get(leg.span) is some(record)
+    and record.name == last.span
+    and record.fields.value.section is none
+    and leg.poles == :down
 }
 
 // However a bus could end a route and get out on an ordinary day, it still can, or else the route
@@ -207,6 +249,31 @@ pub spec fn leave_no_bus_stranded(
       if ends_trip(ordinary, route, leg) and is_newly_stranded(ordinary, today, leg) {
         any reported in sent { reported.route == route.name }
       }
+    }
+  }
+}
+
+// A wired last span is a way out by itself, until it's closed or dead.
+pub proof fn cover_strands_no_bus(
+  ordinary: Wires,
+  today: Wires,
+  routes: [Route],
+  types: [VehicleType],
+  sent: [RouteReport],
+) {
+  require ordinary.are_all_live() and ordinary.records == today.records
+  require cover(ordinary, today, routes, types, sent)
+  claim leave_no_bus_stranded(ordinary, today, routes, sent)
+
+  prove every leg: driving.Leg {
+    if safety.is_safe(today.spans, leg) { safety.can_get_out(today.spans, leg) }
+  } by {
+    prove safety.Drive { legs: [leg] }.gets_out(today.spans, leg)
+  }
+
+  prove every route in routes {
+    if is_touched(ordinary, today, route) {
+      any reported in sent { reported.route == route.name }
     }
   }
 }

@@ -173,6 +173,13 @@ pub spec fn Wires.has_lost(self, span: Name) -> Bool {
   }
 }
 
+// Every wire has its power.
+pub spec fn Wires.are_all_live(self) -> Bool {
+  every index, span in @spans {
+    index < @records.size and span.is_live == (@records[index].fields.value.section is not none)
+  }
+}
+
 pub fn Wires.is_disrupted(self, span: Name) -> Bool {
   claim result == @has_lost(span)
 

@@ -10,6 +10,7 @@ import contextlib
 import heapq
 import http.client
 import json
+import math
 import os
 import random
 import subprocess
@@ -140,9 +141,18 @@ def gets_home(start, range_m, outage):
     return False
 
 
+def loses_way_out(route, outage):
+    last = route["path"][-1]["span"]
+    return not spans[last]["section"] and least_to_get_out(last, outage) > least_to_get_out(last, {})
+
+
 def check_coverage(report, outage):
     disrupted = {name for name in spans if is_closed(name, outage) or is_dead(name, outage)}
-    touched = [name for name in routes if any(at["span"] in disrupted for at in routes[name]["path"])]
+    touched = [
+        name
+        for name, route in routes.items()
+        if any(at["span"] in disrupted for at in route["path"]) or loses_way_out(route, outage)
+    ]
     assert sorted(entry["route"] for entry in report["routes"]) == sorted(touched)
     for entry in report["routes"]:
         assert sorted(advice["vehicle_type"] for advice in entry["vehicle_types"]) == sorted(RANGES)
@@ -154,7 +164,7 @@ def check_coverage(report, outage):
 def least_to_get_out(start, outage):
     """The battery that a bus needs from the end of this span, with its poles down."""
     waiting, seen = [(0, start)], set()
-    while True:
+    while waiting:
         used_m, name = heapq.heappop(waiting)
         if name in seen:
             continue
@@ -165,6 +175,7 @@ def least_to_get_out(start, outage):
             return used_m
         for span in onward:
             heapq.heappush(waiting, (used_m + spans[span]["length_m"], span))
+    return math.inf
 
 
 def check_way_out(trip, outage):
@@ -259,6 +270,20 @@ OUTAGES = {
 }
 
 
+def check_unwired_termini():
+    """Adds short routes that end on unwired streets, some of which lose only their way out."""
+    for x in range(1, SIDE - 1, 2):
+        for y in range(0, SIDE - 1, 4):
+            path = [span_name((x - 1, y), (x, y)), span_name((x, y), (x, y + 1))]
+            routes[f"spur{x}.{y}"] = {"path": [{"span": name} for name in path]}
+            call("PUT", f"/routes/spur{x}.{y}", routes[f"spur{x}.{y}"])
+
+    for title, outage in OUTAGES.items():
+        check_outage(f"{title}, with unwired termini", outage, 1_000)
+    report = call("POST", "/diversions/preview", OUTAGES["every other section"])
+    assert any(not entry["disrupted_spans"] for entry in report["routes"])
+
+
 @contextlib.contextmanager
 def recorded_city():
     server = subprocess.Popen(
@@ -283,3 +308,5 @@ if __name__ == "__main__":
         call("PUT", "/vehicle-types/limit", {"battery_range_m": RANGES["limit"]})
         for title in ["every other section", "half the city"]:
             check_outage(f"{title}, on a range of 100 km", OUTAGES[title], 1_000)
+
+        check_unwired_termini()
