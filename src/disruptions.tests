@@ -301,6 +301,25 @@ test "an excepted span that's moved to another street stays in the list" {
   })
 }
 
+// ## Adding a disruption without replacing one
+
+const lane_closed: Str = `{"closed_spans":["lane"]}`
+
+test "a save with If-None-Match: * replaces nothing, and other conditions are refused" {
+  with_husova(eva => {
+    (adding, matching) = (eva.with_header("If-None-Match", "*"), eva.with_header("If-Match", `"x"`))
+    save(adding, "/disruptions/works", all_of_husova)
+    expect adding.put("/disruptions/works", lane_closed).status() == 412
+    expect matching.put("/disruptions/works", lane_closed).status() == 400
+    expect matching.delete("/disruptions/works").status() == 400
+    expect eva.get("/disruptions").body
+      == listed(json.encode(Outage { closed_streets: ["Husova"] }))
+
+    save(eva, "/disruptions/works", lane_closed)
+    expect eva.get("/disruptions").body == listed(json.encode(Outage { closed_spans: ["lane"] }))
+  })
+}
+
 // ## Saving a span that's closed or dead
 
 // Saves a span of the network again, on this street and in this section.
