@@ -320,6 +320,49 @@ test "a save with If-None-Match: * replaces nothing, and other conditions are re
   })
 }
 
+test "whatever the conditions, a disruption is only changed as they allow" {
+  with_husova(eva => {
+    values: List<Text?> = [none, "*", `"x"`, `W/"x"`, `"*"`, "*, *", `*, "x"`, "x", ""]
+    for (method, body) in [("PUT", lane_closed), ("DELETE", "")] {
+      for is_in_use in [true, false] {
+        for if_match in values[..3] + [""] {
+          for if_none_match in values {
+            if is_in_use { save(eva, "/disruptions/works", all_of_husova) }
+            if not is_in_use { _ = eva.delete("/disruptions/works") }
+            before = eva.get("/disruptions").body
+
+            var client = copy eva
+            if if_match is some(tags) { client = client.with_header("if-match", tags) }
+            if if_none_match is some(tags) { client = client.with_header("if-none-match", tags) }
+            expected = match (method, if_match, if_none_match) {
+              ("PUT", none, none) => 204
+              ("PUT", none, some("*")) => if is_in_use { 412 } else { 204 }
+              ("DELETE", none, none) => if is_in_use { 204 } else { 404 }
+              else => 400
+            }
+
+            expect client.call(method, "/disruptions/works", body).status() == expected
+            expect (eva.get("/disruptions").body != before) == (expected == 204)
+          }
+        }
+      }
+    }
+  })
+}
+
+test "of ten dispatchers who add the same name at once, just one succeeds" {
+  with_husova(eva => {
+    outages = List.filled_by(10, who => Outage { closed_spans: List<Name>.filled(who + 1, "lane") })
+    statuses = tasks.map(outages, outage => {
+      eva.with_header("If-None-Match", "*").put("/disruptions/fair", json.encode(outage)).status()
+    })
+
+    expect statuses.sorted() == [204] + List.filled(9, 412)
+    winner = outages[statuses.find(204) else panic("one succeeded")]
+    expect eva.get("/disruptions").body == listed(json.encode(winner)).replace("works", "fair")
+  })
+}
+
 // ## Saving a span that's closed or dead
 
 // Saves a span of the network again, on this street and in this section.
