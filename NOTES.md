@@ -70,6 +70,8 @@ None.
   the same body again gets 409.
 - A closed span may be moved to any street where some disruption still closes it, and a dead one to
   any dead section, even another disruption's. A span that's both has to stay both.
+- `If-None-Match` and `If-Match` are only read in saving or removing a disruption. A name that's in
+  use gets its 412 before the body's names are looked at.
 - A route that's reported is reported for every vehicle type, including those that couldn't drive it
   on an ordinary day, and those that have battery to spare for a longer way out.
 - A route that has no way out even with no disruptions isn't reported for that. A way out that needs

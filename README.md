@@ -98,6 +98,15 @@ Record a ring route without its first span again at its end. A round's last span
 
 A name has up to 100 characters, with no slash, and doesn't begin with a space or a dot. A span is up to 100 km, a range up to 1,000 km, and a route up to 1,000 spans and 1,000 stops. A bad or unknown field gets 400. Naming something that isn't recorded, breaking a connection or a route, or removing what's in use gets 409. So does a disruption that would bring the lists of all those in force to over 20,000 names, counting repeats.
 
+### Adding a disruption safely
+
+A plain `PUT` replaces any disruption of that name, even another dispatcher's. To add one without that risk, send `If-None-Match: *`:
+
+    curl -X PUT 127.0.0.1:8080/disruptions/market -H "Authorization: Bearer $ADMIN_TOKEN" \
+      -H 'If-None-Match: *' --json '{"closed_streets":["Pekarska"]}'
+
+If the name is in use, that gets 412 and changes nothing, so choose another. Of several such saves that race for a free name, just one succeeds. One that's sent again after a lost reply may get 412 for its own first try, so look at `GET /disruptions`. The desk gives out no tags, so any other use of `If-None-Match` or `If-Match` in saving or removing a disruption gets 400.
+
 ### Changing a span that's closed or dead
 
 Saving a span gets 409 if that would leave a closed span open, or give a span in a dead section a live section or none. The error names a disruption that's in the way. So to rename a closed street, first have a dispatcher add the new name to the disruption.
@@ -182,6 +191,7 @@ They begin with what `Records.load` returns in src/desk.stet or src/short_turn_d
 - That a bad `except_spans` is refused. The decision is proved for the spans that were looked up, but looking them up and sending the 409 are only tested.
 - That saving a span never reopens it or gives it power (17). Given the span and the disruptions that were read, it's proved that a disruption is found in the way just when the save would do either, and that it's one that has the span closed or dead. Reading them, skipping that for a save that keeps its street and section, sending the 409 and a race with a dispatcher are only tested.
 - That a refused disruption changes nothing, even if the database or the server fails (15), and that those saved before there were exceptions are still there (16).
+- That `If-None-Match: *` never replaces a disruption, even when ten saves race.
 - The other refusals, and requests that race.
 - Speed. test/city.py drives every proposed trip and its way out in a city of 2,400 spans, and works out for itself which routes have to be reported and which vehicles are cut off. A report there takes up to about 2 s on four cores. test/short_turns.py drives the short turns of four of its routes, one of which has 1,000 different spans and 1,000 stops.
 

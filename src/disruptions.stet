@@ -4,6 +4,7 @@ import format
 import json { Json }
 import sql { Row }
 import server/db { Tx }
+import server/http
 import server/row
 import server/verbs { Verbs }
 import ./access { Dispatcher }
@@ -97,7 +98,21 @@ fn list_disruptions(_: Dispatcher, edit tx: Tx) -> List<Disruption> { saved(edit
 // is enough to close each span of a very large city twice over.
 const max_targets = 20_000
 
-fn put_disruption(_: Dispatcher, edit tx: Tx, name: Name, outage: Outage) {
+// The desk gives out no tags, so the only condition that it can check is that a name is free.
+fn check_conditions(edit tx: Tx, request: http.Request, name: Name) {
+  match (request.method, request.header("if-match"), request.header("if-none-match")) {
+    (_, none, none) => {}
+    ("PUT", none, some("*")) => {
+      if tx.one<Name>("select name from disruption where name = {name} limit 1") is not none {
+        fail error.new(412, "A disruption already has this name.", code: "name_in_use")
+      }
+    }
+    else => fail error.bad_request("The only condition that's taken is If-None-Match: * on a save.")
+  }
+}
+
+fn put_disruption(_: Dispatcher, edit tx: Tx, request: http.Request, name: Name, outage: Outage) {
+  check_conditions(edit tx, request, name)
   rows = outage.closed_streets.map(street => Target { name, street })
     + outage.closed_spans.map(span => Target { name, span })
     + outage.dead_sections.map(section => Target { name, section })
@@ -121,7 +136,8 @@ fn put_disruption(_: Dispatcher, edit tx: Tx, name: Name, outage: Outage) {
   outage.check_exceptions(edit tx)
 }
 
-fn delete_disruption(_: Dispatcher, edit tx: Tx, name: Name) {
+fn delete_disruption(_: Dispatcher, edit tx: Tx, request: http.Request, name: Name) {
+  check_conditions(edit tx, request, name)
   order_with_span_changes(edit tx)
   tx.must_change("delete from disruption where name = {name}")
 }

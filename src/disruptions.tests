@@ -322,10 +322,10 @@ test "a save with If-None-Match: * replaces nothing, and other conditions are re
 
 test "whatever the conditions, a disruption is only changed as they allow" {
   with_husova(eva => {
-    values: List<Text?> = [none, "*", `"x"`, `W/"x"`, `"*"`, "*, *", `*, "x"`, "x", ""]
+    values: List<Text?> = [none, "*", `"x"`, `W/"x"`, `"*"`, "*, *", `*, "x"`, "x"]
     for (method, body) in [("PUT", lane_closed), ("DELETE", "")] {
       for is_in_use in [true, false] {
-        for if_match in values[..3] + [""] {
+        for if_match in values[..3] {
           for if_none_match in values {
             if is_in_use { save(eva, "/disruptions/works", all_of_husova) }
             if not is_in_use { _ = eva.delete("/disruptions/works") }

@@ -285,17 +285,23 @@ def check_unwired_termini():
 
 
 @contextlib.contextmanager
-def recorded_city():
+def running_server():
     server = subprocess.Popen(
         [os.environ["PROGRAM"]], env={**os.environ, "ADMIN_TOKEN": TOKEN}, stdout=subprocess.PIPE
     )
     try:
         assert b"ready" in server.stdout.readline()
-        record_city()
         yield
     finally:
         server.terminate()
         server.wait()
+
+
+@contextlib.contextmanager
+def recorded_city():
+    with running_server():
+        record_city()
+        yield
 
 
 if __name__ == "__main__":
