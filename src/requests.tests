@@ -6,13 +6,12 @@ import ./scenes { add_account, admin, save }
 with scenarios
 with keys.Keys, KeyChecks = scenes.fake_keys()
 
-// Everything that's saved.
-fn records() -> List<Text> {
-  [
-    "/accounts", "/streets", "/sections", "/junctions", "/spans", "/connections", "/routes",
-    "/vehicle-types", "/depots", "/vehicles", "/positions", "/disruptions",
-  ].map(listing => admin().get(listing).body)
-}
+const listings: List<Text> = [
+  "/accounts", "/streets", "/sections", "/junctions", "/spans", "/connections", "/routes",
+  "/vehicle-types", "/depots", "/vehicles", "/positions", "/disruptions",
+]
+
+fn records() -> List<Text> { listings.map(listing => admin().get(listing).body) }
 
 test "a body that would be dropped is refused" {
   with_husova(eva => {
@@ -33,5 +32,64 @@ test "a body that would be dropped is refused" {
     for body in ["", `{}`, " \{\n}\n"] { save(eva, "/junctions/new", body) }
     expect anonymous().put("/sections/M", `{"is_dead":true}`).status() == 401
     expect dan.put("/sections/M", `{"is_dead":true}`).status() == 403
+  })
+}
+
+// ## Every route
+
+// A request for each route, in an order in which they all work.
+const every_route: List<(Text, Text, Text)> = [
+  ("POST", "/accounts", `{"name":"ota","role":"engineer"}`),
+  ("POST", "/accounts/3/token", ""),
+  ("PUT", "/streets/Nova", ""),
+  ("PUT", "/sections/N", ""),
+  ("PUT", "/junctions/n", ""),
+  ("PUT", "/spans/nn", `{"street":"Nova","from_junction":"n","to_junction":"n","length_m":9}`),
+  ("PUT", "/connections/nn/nn", `{"is_wired":false}`),
+  ("PUT", "/routes/Ring", `{"path":[{"span":"nn"}]}`),
+  ("PUT", "/vehicle-types/9", `{"battery_range_m":9}`),
+  ("PUT", "/depots/North", `{"junction":"n"}`),
+  ("PUT", "/vehicles/9", `{"vehicle_type":"9","depot":"North"}`),
+  ("PUT", "/positions/9", `{"span":"nn","poles":"down","battery_m":9}`),
+  ("PUT", "/disruptions/works", `{"closed_spans":["nn"]}`),
+  ("GET", "/diversions", ""),
+  ("POST", "/diversions/preview", `{"closed_spans":["lane"]}`),
+  ("GET", "/short-turns/Out", ""),
+  ("POST", "/short-turns/Out/preview", `{"closed_spans":["lane"]}`),
+  ("DELETE", "/disruptions/works", ""),
+  ("DELETE", "/positions/9", ""),
+  ("DELETE", "/vehicles/9", ""),
+  ("DELETE", "/depots/North", ""),
+  ("DELETE", "/vehicle-types/9", ""),
+  ("DELETE", "/routes/Ring", ""),
+  ("DELETE", "/connections/nn/nn", ""),
+  ("DELETE", "/spans/nn", ""),
+  ("DELETE", "/junctions/n", ""),
+  ("DELETE", "/sections/N", ""),
+  ("DELETE", "/streets/Nova", ""),
+  ("DELETE", "/accounts/3", ""),
+] + listings.map(listing => ("GET", listing, ""))
+
+test "every route refuses a body that it doesn't take, and changes nothing" {
+  set_time_limit(120s)
+  with_husova(_ => {
+    for (method, path, fields) in every_route {
+      var bodies: List<Text> = [
+        `{"extra":true}`,
+        `{"extra":null}`,
+        `{oops`,
+        `{}{}`,
+        "[]",
+        "null",
+        " ",
+      ]
+      if not fields.is_empty() { bodies.push(`{"extra":true,` + fields[1..]) }
+
+      before = records()
+      for body in bodies { expect admin().call(method, path, body).status() == 400 }
+      expect anonymous().call(method, path, bodies[0]).status() == 401 and records() == before
+      expect admin().call(method, path, if fields.is_empty() { `{}` } else { fields }).status()
+        < 300
+    }
   })
 }
