@@ -47,6 +47,8 @@ It listens on 127.0.0.1:8080, unless `HOST` or `PORT` say otherwise. This record
 
 Every request but `GET /healthz` needs a bearer token. The roles are `dispatcher`, `engineer` and `admin`, and each may do what those before it may. `ADMIN_TOKEN` is the token of account 1, which is named admin. Removing that account or giving it a new token gets 409, so to end the token, restart the server with another. Always make a fresh one, and never use a token that the desk gave to an account.
 
+A request that takes no fields, including each `GET` and `DELETE`, accepts no body or an empty object, and any other body gets 400. A caller with no valid token gets 401, and one without the role 403, ahead of that. `GET /healthz` ignores whatever it's sent.
+
 | Request | Does |
 |-|-|
 | `GET /diversions` | Reports on all of the disruptions in force, together |

@@ -9,6 +9,9 @@ limits src/main.stet
   only src/access, src/database may use server/tables
   nobody may use db.unchecked
 
+  // Handlers read a request through their inputs' types.
+  only src/requests may use http.Request.any_sent
+
   // The library's callers are checked once, before the body is read, so a token could have been
   // ended by the time that the handler runs. Use the roles in src/access.stet.
   nobody may use http.SignedIn.admit, http.Staff.admit, verbs.HasRole.admit

@@ -9,6 +9,7 @@ import server/row
 import server/verbs { Verbs }
 import ./access { Admin, Role }
 import ./names { Name }
+import ./requests { NoFields }
 
 pub fn add_routes(edit router: access.Router) {
   router.read("GET /accounts", list_accounts)
@@ -19,7 +20,7 @@ pub fn add_routes(edit router: access.Router) {
 
 data Account is Json, Row { id: Int, name: Name, role: Role }
 
-fn list_accounts(admin: Admin) -> List<Account> {
+fn list_accounts(admin: Admin, _: NoFields) -> List<Account> {
   db.all<Account>("select id, name, role from {access.accounts(admin)} order by id")
 }
 
@@ -33,13 +34,13 @@ fn add_account(admin: Admin, edit tx: Tx, new: NewAccount) -> Created<Added> {
     """)))
 }
 
-fn delete_account(admin: Admin, edit tx: Tx, id: Int) {
+fn delete_account(admin: Admin, edit tx: Tx, id: Int, _: NoFields) {
   check_token_can_end(id)
   tx.must_change("delete from {access.accounts(admin)} where id = {id}")
 }
 
 // The account's last token stops working. `must_change` fails with 404 if no row matches.
-fn replace_token(admin: Admin, edit tx: Tx, id: Int) -> http.Response {
+fn replace_token(admin: Admin, edit tx: Tx, id: Int, _: NoFields) -> http.Response {
   check_token_can_end(id)
   token = auth.new_token()
   tx.must_change("update {access.accounts(admin)} set token_hash = {token.hash} where id = {id}")

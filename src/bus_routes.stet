@@ -5,6 +5,7 @@ import server/db { Tx }
 import server/verbs { Verbs }
 import ./access { Dispatcher, Engineer }
 import ./names { Name }
+import ./requests { NoFields }
 
 pub fn add_routes(edit router: access.Router) {
   router.query("GET /routes", list_routes)
@@ -43,7 +44,7 @@ pub fn route_named(edit tx: Tx, name: Name) -> Route? {
   Route { name, path: rows.map(row => row.stretch) }
 }
 
-fn list_routes(_: Dispatcher, edit tx: Tx) -> List<Route> { routes(edit tx) }
+fn list_routes(_: Dispatcher, edit tx: Tx, _: NoFields) -> List<Route> { routes(edit tx) }
 
 fn put_route(_: Engineer, edit tx: Tx, name: Name, route: RouteFields) {
   rows = List.filled_by(route.path.size, position => StretchRow {
@@ -58,6 +59,6 @@ fn put_route(_: Engineer, edit tx: Tx, name: Name, route: RouteFields) {
   _ = tx.insert_all_into("stretch", rows)
 }
 
-fn delete_route(_: Engineer, edit tx: Tx, name: Name) {
+fn delete_route(_: Engineer, edit tx: Tx, name: Name, _: NoFields) {
   tx.must_change("delete from route where name = {name}")
 }

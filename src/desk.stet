@@ -12,6 +12,7 @@ import ./diversion { StopWorth }
 import ./fleet { VehicleOut, VehicleType }
 import ./names { Name }
 import ./network { Connection }
+import ./requests { NoFields }
 import ./route_reports { RouteReport }
 import ./wires { Wires }
 
@@ -83,7 +84,12 @@ fn answer(request: http.Request, records: Records, preferences: Preferences) -> 
   request.compute(() => records.report(preferences.stop_worth_m))
 }
 
-fn show_diversions(_: Dispatcher, request: http.Request, preferences: Preferences) -> Report {
+fn show_diversions(
+  _: Dispatcher,
+  request: http.Request,
+  preferences: Preferences,
+  _: NoFields,
+) -> Report {
   claim if succeeds {
     any Records.load(_) returned loaded { loaded.is_answer(loaded.outages, result) }
   }

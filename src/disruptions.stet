@@ -11,6 +11,7 @@ import ./access { Dispatcher }
 import ./names { Name }
 import ./network { Span }
 import ./refusals
+import ./requests { NoFields }
 import ./wires
 
 pub fn add_routes(edit router: access.Router) {
@@ -92,7 +93,7 @@ fn saved(edit tx: Tx) -> List<Disruption> {
   })
 }
 
-fn list_disruptions(_: Dispatcher, edit tx: Tx) -> List<Disruption> { saved(edit tx) }
+fn list_disruptions(_: Dispatcher, edit tx: Tx, _: NoFields) -> List<Disruption> { saved(edit tx) }
 
 // Every report reads all of the targets, so too many would leave every dispatcher without one. This
 // is enough to close each span of a very large city twice over.
@@ -136,7 +137,7 @@ fn put_disruption(_: Dispatcher, edit tx: Tx, request: http.Request, name: Name,
   outage.check_exceptions(edit tx)
 }
 
-fn delete_disruption(_: Dispatcher, edit tx: Tx, request: http.Request, name: Name) {
+fn delete_disruption(_: Dispatcher, edit tx: Tx, request: http.Request, name: Name, _: NoFields) {
   check_conditions(edit tx, request, name)
   order_with_span_changes(edit tx)
   tx.must_change("delete from disruption where name = {name}")

@@ -8,6 +8,7 @@ import server/verbs { Verbs }
 import ./access { Dispatcher, Engineer }
 import ./driving { Poles, Range }
 import ./names { Name }
+import ./requests { NoFields }
 
 pub fn add_routes(edit router: access.Router) {
   router.query("GET /vehicle-types", list_vehicle_types)
@@ -34,7 +35,9 @@ pub fn vehicle_types(edit tx: Tx) -> List<VehicleType> {
   tx.all<VehicleType>("select * from vehicle_type order by name")
 }
 
-fn list_vehicle_types(_: Dispatcher, edit tx: Tx) -> List<VehicleType> { vehicle_types(edit tx) }
+fn list_vehicle_types(_: Dispatcher, edit tx: Tx, _: NoFields) -> List<VehicleType> {
+  vehicle_types(edit tx)
+}
 
 fn put_vehicle_type(_: Engineer, edit tx: Tx, name: Name, fields: VehicleTypeFields) {
   tx.execute("""
@@ -43,7 +46,7 @@ fn put_vehicle_type(_: Engineer, edit tx: Tx, name: Name, fields: VehicleTypeFie
     """)
 }
 
-fn delete_vehicle_type(_: Engineer, edit tx: Tx, name: Name) {
+fn delete_vehicle_type(_: Engineer, edit tx: Tx, name: Name, _: NoFields) {
   tx.must_change("delete from vehicle_type where name = {name}")
 }
 
@@ -57,7 +60,9 @@ pub fn depots(edit tx: Tx) -> List<Depot> { tx.all<Depot>("select * from depot o
 
 pub fn depot_junctions(edit tx: Tx) -> List<Name> { tx.all<Name>("select junction from depot") }
 
-fn list_depots(_: Dispatcher) -> List<Depot> { db.all<Depot>("select * from depot order by name") }
+fn list_depots(_: Dispatcher, _: NoFields) -> List<Depot> {
+  db.all<Depot>("select * from depot order by name")
+}
 
 fn put_depot(_: Engineer, edit tx: Tx, name: Name, fields: DepotFields) {
   tx.execute("""
@@ -66,7 +71,7 @@ fn put_depot(_: Engineer, edit tx: Tx, name: Name, fields: DepotFields) {
     """)
 }
 
-fn delete_depot(_: Engineer, edit tx: Tx, name: Name) {
+fn delete_depot(_: Engineer, edit tx: Tx, name: Name, _: NoFields) {
   tx.must_change("delete from depot where name = {name}")
 }
 
@@ -75,7 +80,7 @@ fn delete_depot(_: Engineer, edit tx: Tx, name: Name) {
 data Vehicle is Json, Row { name: Name, vehicle_type: Name, depot: Name }
 data VehicleFields is Json { vehicle_type: Name, depot: Name }
 
-fn list_vehicles(_: Dispatcher) -> List<Vehicle> {
+fn list_vehicles(_: Dispatcher, _: NoFields) -> List<Vehicle> {
   db.all<Vehicle>("select * from vehicle order by name")
 }
 
@@ -87,7 +92,7 @@ fn put_vehicle(_: Engineer, edit tx: Tx, name: Name, fields: VehicleFields) {
     """)
 }
 
-fn delete_vehicle(_: Engineer, edit tx: Tx, name: Name) {
+fn delete_vehicle(_: Engineer, edit tx: Tx, name: Name, _: NoFields) {
   tx.must_change("delete from vehicle where name = {name}")
 }
 
@@ -117,7 +122,7 @@ pub fn vehicles_out(edit tx: Tx) -> List<VehicleOut> {
     """)
 }
 
-fn list_positions(_: Dispatcher) -> List<VehiclePosition> {
+fn list_positions(_: Dispatcher, _: NoFields) -> List<VehiclePosition> {
   db.all<VehiclePosition>("select * from vehicle_position order by vehicle")
 }
 
@@ -138,6 +143,6 @@ fn put_position(_: Dispatcher, edit tx: Tx, vehicle: Name, position: Position) {
     """)
 }
 
-fn delete_position(_: Dispatcher, edit tx: Tx, vehicle: Name) {
+fn delete_position(_: Dispatcher, edit tx: Tx, vehicle: Name, _: NoFields) {
   tx.must_change("delete from vehicle_position where vehicle = {vehicle}")
 }

@@ -10,6 +10,7 @@ import ./disruptions
 import ./driving { Length }
 import ./names { Name }
 import ./refusals
+import ./requests { NoFields }
 
 pub fn add_routes(edit router: access.Router) {
   router.read("GET /streets", list_streets)
@@ -33,39 +34,39 @@ pub fn add_routes(edit router: access.Router) {
 // These are only names. They're recorded so that a misspelled one is refused, since it could
 // otherwise leave a span open when its street is closed.
 
-fn list_streets(_: Dispatcher) -> List<Text> {
+fn list_streets(_: Dispatcher, _: NoFields) -> List<Text> {
   db.all<Text>("select name from street order by name")
 }
 
-fn put_street(_: Engineer, edit tx: Tx, name: Name) {
+fn put_street(_: Engineer, edit tx: Tx, name: Name, _: NoFields) {
   tx.execute("insert into street (name) values ({name}) on conflict do nothing")
 }
 
-fn delete_street(_: Engineer, edit tx: Tx, name: Name) {
+fn delete_street(_: Engineer, edit tx: Tx, name: Name, _: NoFields) {
   tx.must_change("delete from street where name = {name}")
 }
 
-fn list_sections(_: Dispatcher) -> List<Text> {
+fn list_sections(_: Dispatcher, _: NoFields) -> List<Text> {
   db.all<Text>("select name from section order by name")
 }
 
-fn put_section(_: Engineer, edit tx: Tx, name: Name) {
+fn put_section(_: Engineer, edit tx: Tx, name: Name, _: NoFields) {
   tx.execute("insert into section (name) values ({name}) on conflict do nothing")
 }
 
-fn delete_section(_: Engineer, edit tx: Tx, name: Name) {
+fn delete_section(_: Engineer, edit tx: Tx, name: Name, _: NoFields) {
   tx.must_change("delete from section where name = {name}")
 }
 
-fn list_junctions(_: Dispatcher) -> List<Text> {
+fn list_junctions(_: Dispatcher, _: NoFields) -> List<Text> {
   db.all<Text>("select name from junction order by name")
 }
 
-fn put_junction(_: Engineer, edit tx: Tx, name: Name) {
+fn put_junction(_: Engineer, edit tx: Tx, name: Name, _: NoFields) {
   tx.execute("insert into junction (name) values ({name}) on conflict do nothing")
 }
 
-fn delete_junction(_: Engineer, edit tx: Tx, name: Name) {
+fn delete_junction(_: Engineer, edit tx: Tx, name: Name, _: NoFields) {
   tx.must_change("delete from junction where name = {name}")
 }
 
@@ -85,7 +86,7 @@ pub data Span is Json, Row { name: Name, fields: format.Flat<SpanFields> }
 
 pub fn spans(edit tx: Tx) -> List<Span> { tx.all<Span>("select * from span order by name") }
 
-fn list_spans(_: Dispatcher, edit tx: Tx) -> List<Span> { spans(edit tx) }
+fn list_spans(_: Dispatcher, edit tx: Tx, _: NoFields) -> List<Span> { spans(edit tx) }
 
 fn put_span(_: Engineer, edit tx: Tx, name: Name, span: SpanFields) {
   if span.can_raise_poles and span.section is none {
@@ -107,7 +108,7 @@ fn put_span(_: Engineer, edit tx: Tx, name: Name, span: SpanFields) {
     """)
 }
 
-fn delete_span(_: Engineer, edit tx: Tx, name: Name) {
+fn delete_span(_: Engineer, edit tx: Tx, name: Name, _: NoFields) {
   tx.must_change("delete from span where name = {name}")
 }
 
@@ -122,7 +123,9 @@ pub fn connections(edit tx: Tx) -> List<Connection> {
   tx.all<Connection>("select * from connection order by from_span, to_span")
 }
 
-fn list_connections(_: Dispatcher, edit tx: Tx) -> List<Connection> { connections(edit tx) }
+fn list_connections(_: Dispatcher, edit tx: Tx, _: NoFields) -> List<Connection> {
+  connections(edit tx)
+}
 
 fn put_connection(
   _: Engineer,
@@ -141,6 +144,6 @@ fn put_connection(
     """)
 }
 
-fn delete_connection(_: Engineer, edit tx: Tx, from_span: Name, to_span: Name) {
+fn delete_connection(_: Engineer, edit tx: Tx, from_span: Name, to_span: Name, _: NoFields) {
   tx.must_change("delete from connection where from_span = {from_span} and to_span = {to_span}")
 }

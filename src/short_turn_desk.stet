@@ -10,6 +10,7 @@ import ./disruptions { Outage }
 import ./fleet { Depot, VehicleType }
 import ./names { Name }
 import ./network { Connection }
+import ./requests { NoFields }
 import ./short_turn { MinRounds }
 import ./short_turn_reports { Report }
 import ./wires { Wires }
@@ -77,6 +78,7 @@ fn show_short_turns(
   request: http.Request,
   route: Name,
   preferences: Preferences,
+  _: NoFields,
 ) -> Report {
   claim if succeeds {
     any Records.load(_, asked) returned loaded {

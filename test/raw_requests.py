@@ -1,10 +1,15 @@
 #!/usr/bin/env python3
-"""Sends the built server what a scene's client can't, and races saves on its real cores."""
+"""Sends the built server what a scene's client can't, and races saves on its real cores.
+
+It finds the routes in the source, so a new one that would drop part of a request fails here.
+"""
 import concurrent.futures
 import contextlib
 import http.client
 import json
 import os
+import pathlib
+import re
 
 import city
 from city import call
@@ -24,6 +29,21 @@ def status_of(method, path, headers, body=b""):
 def close_street(name, headers, times=1):
     body = json.dumps({"closed_streets": ["Husova"] * times}).encode()
     return status_of("PUT", f"/disruptions/{name}", [*headers, ("content-length", len(body))], body)
+
+
+def routes_in_source():
+    files = (pathlib.Path(__file__).parent.parent / "src").rglob("*.stet")
+    found = [route for file in files for route in re.findall(r'"([A-Z]+) (/\S*)"', file.read_text("utf-8"))]
+    assert len(found) >= 41
+    found += [("HEAD", pattern) for method, pattern in found if method == "GET"]
+    return [(method, re.sub(r":\w+", "9", pattern)) for method, pattern in found]
+
+
+def check_unwanted_body(method, path):
+    body = b'{"extra":true}'
+    in_chunks = b"%x\r\n%s\r\n0\r\n\r\n" % (len(body), body)
+    assert status_of(method, path, [("content-length", len(body))], body) == 400, (method, path)
+    assert status_of(method, path, [("transfer-encoding", "chunked")], in_chunks) == 400, (method, path)
 
 
 def check_odd_conditions():
@@ -50,6 +70,10 @@ def check_race_for(name):
 
 with city.running_server():
     call("PUT", "/streets/Husova")
+    for method, path in routes_in_source():
+        check_unwanted_body(method, path)
+    assert status_of("PUT", "/streets/Nova", [("transfer-encoding", "chunked")], b"0\r\n\r\n") == 204
+
     check_odd_conditions()
     for number in range(20):
         check_race_for(f"fair{number}")
