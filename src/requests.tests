@@ -35,6 +35,26 @@ test "a body that would be dropped is refused" {
   })
 }
 
+test "a query parameter that would be ignored is refused, by name" {
+  with_husova(eva => {
+    for (method, path, body, name) in [
+      ("GET", "/short-turns/Out?min_round=5", "", "min_round"),
+      ("GET", "/diversions?stop_worth=5", "", "stop_worth"),
+      ("GET", "/diversions?min_rounds=5", "", "min_rounds"),
+      ("GET", "/spans?street=Husova", "", "street"),
+      ("PUT", "/disruptions/x?preview=1", `{"closed_spans":["lane"]}`, "preview"),
+    ] {
+      reply = eva.call(method, path, body)
+      expect reply.status() == 400 and reply.text_at("error").contains(name)
+    }
+
+    expect eva.get("/disruptions").body == "[]"
+    for path in ["/short-turns/Out?min_rounds=5", "/diversions?stop_worth_m=5", "/healthz?x=1"] {
+      expect eva.get(path).status() == 200
+    }
+  })
+}
+
 // ## Every route
 
 // A request for each route, in an order in which they all work.
