@@ -113,3 +113,51 @@ test "every route refuses a body that it doesn't take, and changes nothing" {
     }
   })
 }
+
+// Each comes with the names that an error has to give.
+const queries: List<(Text, List<Text>)> = [
+  ("extra=1", ["extra"]),
+  ("extra", ["extra"]),
+  ("extra=&d%C3%A1l=1", ["extra", "dál"]),
+  ("stop_worth_m=5", ["stop_worth_m"]),
+  ("min_rounds=5", ["min_rounds"]),
+  ("Min_Rounds=5", ["Min_Rounds"]),
+  ("=5", [""]),
+]
+
+test "every route refuses a query parameter that it doesn't take, and changes nothing" {
+  set_time_limit(120s)
+  with_husova(_ => {
+    for (method, path, body) in every_route {
+      own = if path.starts_with("/diversions") {
+        "stop_worth_m=5&"
+      } else if path.starts_with("/short-turns") {
+        "min_rounds=5&"
+      } else {
+        ""
+      }
+
+      before = records()
+      for (query, names) in queries {
+        if own == "{query}&" { continue }
+        reply = admin().call(method, "{path}?{own}{query}", body)
+        expect reply.status() == 400
+        expect names.all(name => reply.text_at("error").contains(`"` + name + `"`))
+      }
+
+      expect anonymous().call(method, "{path}?extra=1", body).status() == 401
+      expect records() == before and admin().call(method, "{path}?{own}", body).status() < 300
+    }
+  })
+}
+
+test "a caller without the role is told that, whatever else is wrong with the request" {
+  with_husova(eva => {
+    dan = add_account("dan", "dispatcher")
+    for (client, path) in [(dan, "/streets/Nova"), (eva, "/accounts/3")] {
+      expect client.call("DELETE", "{path}?extra=1", `{oops`).status() == 403
+    }
+
+    expect anonymous().with_header("if-match", "*").delete("/disruptions/works").status() == 401
+  })
+}

@@ -46,6 +46,11 @@ def check_unwanted_body(method, path):
     assert status_of(method, path, [("transfer-encoding", "chunked")], in_chunks) == 400, (method, path)
 
 
+def check_unwanted_parameter(method, path):
+    status, text = city.send(method, f"{path}?extra=1")
+    assert status == 400 and (method == "HEAD" or "extra" in json.loads(text)["error"]), (method, path)
+
+
 def check_odd_conditions():
     assert close_street("works", []) == 204
     before = call("GET", "/disruptions")
@@ -72,6 +77,7 @@ with city.running_server():
     call("PUT", "/streets/Husova")
     for method, path in routes_in_source():
         check_unwanted_body(method, path)
+        check_unwanted_parameter(method, path)
     assert status_of("PUT", "/streets/Nova", [("transfer-encoding", "chunked")], b"0\r\n\r\n") == 204
 
     check_odd_conditions()
