@@ -27,7 +27,7 @@ None.
 17. Saving a span never reopens it or gives it power while a disruption has it closed or dead, even
     if the two are saved at the same moment.
 18. A dispatcher is told of every route that the disruptions leave without the way out that it had.
-19. A request with a field that the desk doesn't take changes nothing.
+19. A request with a field or a query parameter that the desk doesn't take changes nothing.
 
 ## Other rules that a user would notice
 - A battery never recharges. A bus begins its route with its type's whole range, and that has to

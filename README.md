@@ -47,7 +47,7 @@ It listens on 127.0.0.1:8080, unless `HOST` or `PORT` say otherwise. This record
 
 Every request but `GET /healthz` needs a bearer token. The roles are `dispatcher`, `engineer` and `admin`, and each may do what those before it may. `ADMIN_TOKEN` is the token of account 1, which is named admin. Removing that account or giving it a new token gets 409, so to end the token, restart the server with another. Always make a fresh one, and never use a token that the desk gave to an account.
 
-A request that takes no fields, including each `GET` and `DELETE`, accepts no body or an empty object, and any other body gets 400. A caller with no valid token gets 401, and one without the role 403, ahead of that. `GET /healthz` ignores whatever it's sent.
+A request that takes no fields, including each `GET` and `DELETE`, accepts no body or an empty object, and any other body gets 400. So does any query parameter that a request doesn't take, and the error names it. A caller with no valid token gets 401, and one without the role 403, ahead of those. `GET /healthz` ignores whatever it's sent.
 
 | Request | Does |
 |-|-|
@@ -194,6 +194,7 @@ They begin with what `Records.load` returns in src/desk.stet or src/short_turn_d
 - That saving a span never reopens it or gives it power (17). Given the span and the disruptions that were read, it's proved that a disruption is found in the way just when the save would do either, and that it's one that has the span closed or dead. Reading them, skipping that for a save that keeps its street and section, sending the 409 and a race with a dispatcher are only tested.
 - That a refused disruption changes nothing, even if the database or the server fails (15), and that those saved before there were exceptions are still there (16).
 - That `If-None-Match: *` never replaces a disruption, even when ten saves race.
+- That a request with a field or a query parameter that the desk doesn't take is refused and changes nothing (19). Every route is tried.
 - The other refusals, and requests that race.
 - Speed. test/city.py drives every proposed trip and its way out in a city of 2,400 spans, and works out for itself which routes have to be reported and which vehicles are cut off. A report there takes up to about 2 s on four cores. test/short_turns.py drives the short turns of four of its routes, one of which has 1,000 different spans and 1,000 stops.
 

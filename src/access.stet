@@ -10,6 +10,7 @@ import server/db { Tx }
 import server/http { SignedIn, Staff }
 import server/tables
 import server/verbs
+import ./requests
 
 // In order of rank, since the library knows a role by its number. Each may do what those before it
 // may.
@@ -26,7 +27,10 @@ pub type Router = http.Router<Token>
 
 // ## Callers
 // A handler's first parameter is one of these, and lets in that role and those above it. Each is
-// admitted after the body has been read, and for a change in its own transaction.
+// admitted after the body has been read, and for a change in its own transaction. The query is
+// checked here too, so that every route does it, and only after the token and the role.
+
+pub data Given { request: http.Request }
 
 pub check Dispatcher {}
 pub check Engineer {}
@@ -34,8 +38,9 @@ pub check Admin { staff: Staff<Token> }
 
 pub Dispatcher is verbs.Caller<Token> {
   checks = ["token"]
-  fn admit(take by: SignedIn<Token>, _given: (), edit tx: Tx) -> Dispatcher {
+  fn admit(take by: SignedIn<Token>, given: Given, edit tx: Tx) -> Dispatcher {
     check_token(edit tx, by)
+    requests.check_query(given.request)
     Dispatcher {}
   }
 }
@@ -43,16 +48,18 @@ pub Dispatcher is verbs.Caller<Token> {
 pub Engineer is verbs.Caller<Token> {
   checks = ["token"]
   role = Int(Role.engineer)
-  fn admit(take by: SignedIn<Token>, _given: (), edit tx: Tx) -> Engineer {
+  fn admit(take by: SignedIn<Token>, given: Given, edit tx: Tx) -> Engineer {
     check_token(edit tx, by)
+    requests.check_query(given.request)
     Engineer {}
   }
 }
 
 pub Admin is verbs.Caller<Token> {
   checks = ["token"]
-  fn admit(take by: Staff<Token>, _given: (), edit tx: Tx) -> Admin {
+  fn admit(take by: Staff<Token>, given: Given, edit tx: Tx) -> Admin {
     check_token(edit tx, http.caller_of_staff(by))
+    requests.check_query(given.request)
     Admin { staff: by }
   }
 }

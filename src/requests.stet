@@ -1,6 +1,7 @@
 // The server library drops the parts of a request that its handler doesn't read. These refuse them.
 import error
 import json { Json }
+import url
 import server/http
 
 // The body of a request that takes no fields, which is either missing or an empty object. Every
@@ -22,3 +23,21 @@ pub NoFields is http.Input {
 }
 
 data EmptyObject is Json {}
+
+// The fields of the `http.Query` that a route's handler takes. A route that isn't here takes none.
+table takes_parameter(route: Str, name: Str) -> Bool {
+  "/diversions" or "/diversions/preview" | "stop_worth_m"               => true
+  "/short-turns/:route" or "/short-turns/:route/preview" | "min_rounds" => true
+  _                                      | _                            => false
+}
+
+pub fn check_query(request: http.Request) {
+  query = request.target().cut('?').1 else return
+  unknown = url.parse_query(query).filter(param => not takes_parameter(request.route(), param.name))
+  if unknown.is_empty() { return }
+  fail error.with_sentence(
+    error.bad_request(code: "unknown_parameter"),
+    `This request doesn't take the query parameter "{names}".`,
+    [("names", unknown.map(param => param.name).join(`" or "`))],
+  )
+}
