@@ -171,6 +171,7 @@ They begin with what `Records.load` returns in src/desk.stet or src/short_turn_d
 
 - It isn't proved that a bus can drive a route that isn't reported. It may not be able to, as when an engineer has taken a wire down, or there's no way out even with no disruptions.
 - Nothing is proved about driving one route after another. Each trip begins on a full battery, and may have its poles up on its first span even if that isn't marked.
+- A trip is for a full battery, whatever a vehicle has reported. A position's `battery_m` only decides whether that vehicle is listed as cut off, so a bus that's low may not be able to drive its type's trip.
 - Getting back on a live wire is as far as rule 11 goes. The bus may have no way on from there.
 
 ## What's checked at run time
@@ -200,7 +201,10 @@ They begin with what `Records.load` returns in src/desk.stet or src/short_turn_d
 
 ## Where it gets too slow
 
+If a report on diversions is slow or gets 504, ask again with a lower `stop_worth_m`, which makes it faster. Its trips are as safe, but may miss more stops.
+
 - slow/busy_city.py shuts down half of a city with 9,800 spans, 51 routes and 14 vehicle types, and its report takes about 14 s on four cores. Four such reports at once take no longer, but ten at once all ran out of time. Forty reports at once on one dead section take from 1 to 18 s with four types, depending on the section. With all 14 they take 18 s or more, and for some sections not all are answered.
 - In that city, a route's short turns take under half a second, or up to 5 s for the route that goes round and round for 1,000 spans. A route of 1,000 different spans and stops takes up to 9 s and about 130 MB, and 17 s with 100 vehicle types. The time goes by the route's different spans times the city's, and each depot adds 3 ms. On those long routes, a wide shutdown leaves some `is_best` false.
 - A short turn takes any detour that serves a stop or saves battery, so its answer can be large. One of 20 MB took up to 150 MB to make, so one of twice that may run out of memory.
 - A closure on 400 routes of 1,000 spans each takes 18 to 28 s with four types, depending on the machine, which can be nearly all that a request has.
+- Moving a span to another street or section reads all of the disruptions, which takes about 0.1 s when they're at their limit.
