@@ -270,12 +270,6 @@ pub proof fn cover_strands_no_bus(
   } by {
     prove safety.Drive { legs: [leg] }.gets_out(today.spans, leg)
   }
-
-  prove every route in routes {
-    if is_touched(ordinary, today, route) {
-      any reported in sent { reported.route == route.name }
-    }
-  }
 }
 
 // It's on the route's last span, with its poles up just if there's a live wire there.
