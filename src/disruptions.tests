@@ -385,6 +385,7 @@ test "a closed span can only be moved to a street that's closed too" {
     save(eva, "/disruptions/works", all_of_husova)
     before = eva.get("/spans").body
     expect is_refused_for(move(eva, "cb", "Pekarska", "A"), "works")
+    expect move(eva, "cb", "Typo", "A").contains("street isn't recorded")
     expect eva.get("/spans").body == before and told(eva.get("/diversions")) == all_closed
 
     add_span(eva, "cb", "Husova", 350, "A")

@@ -93,10 +93,7 @@ fn put_span(_: Engineer, edit tx: Tx, name: Name, span: SpanFields) {
     fail error.bad_request("Poles can't be raised on a span that has no wire.")
   }
 
-  if tx.one<Span>("select * from span where name = {name}") is some(before) {
-    disruptions.check_span_change(edit tx, before, Span { name, fields: format.Flat(span) })
-  }
-
+  replaced = tx.one<Span>("select * from span where name = {name}")
   tx.execute("""
     insert into span (name, street, from_junction, to_junction, length_m, section, can_raise_poles)
     values ({name}, {span.street}, {span.from_junction}, {span.to_junction}, {span.length_m},
@@ -106,6 +103,11 @@ fn put_span(_: Engineer, edit tx: Tx, name: Name, span: SpanFields) {
       length_m = excluded.length_m, section = excluded.section,
       can_raise_poles = excluded.can_raise_poles
     """)
+
+  // This comes last, so that a misspelled street is refused as one. A refusal undoes the rest.
+  if replaced is some(before) {
+    disruptions.check_span_change(edit tx, before, Span { name, fields: format.Flat(span) })
+  }
 }
 
 fn delete_span(_: Engineer, edit tx: Tx, name: Name, _: NoFields) {
