@@ -135,7 +135,7 @@ These hold for every report and every preview, of the records that it read. A pr
 
 **Routes** (src/route_reports.stet)
 - A route is reported just when one of its spans is closed or has lost its power, or its last span is unwired and some battery that gets a bus out from there with no disruptions no longer does. It then has advice for every vehicle type.
-- So wherever a route ends, a bus that could finish it and get out with no disruptions can still get out on the same battery, or else the route is reported (18).
+- So wherever a route ends, a bus that could end a trip there and get out with no disruptions can still get out on the same battery, or else the route is reported (18).
 - A type is told `no_way` only if no trip on that type's range keeps the rules below, which include having a way out.
 - A trip's missed stops are those on the parts of the route that it doesn't serve, in the route's order, and once for each call that's missed (5).
 - `added_m` is the trip's length less the route's. The outcome is `keeps_route` just when the trip serves the whole route with no detour.

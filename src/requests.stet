@@ -24,16 +24,18 @@ pub NoFields is http.Input {
 
 data EmptyObject is Json {}
 
-// The fields of the `http.Query` that a route's handler takes. A route that isn't here takes none.
-table takes_parameter(route: Str, name: Str) -> Bool {
-  "/diversions" or "/diversions/preview" | "stop_worth_m"               => true
-  "/short-turns/:route" or "/short-turns/:route/preview" | "min_rounds" => true
-  _                                      | _                            => false
+// The field of the `http.Query` that a route's handler takes. A route that isn't here takes none.
+table parameter_of(route: Str) -> Str? {
+  "/diversions"                 => "stop_worth_m"
+  "/diversions/preview"         => "stop_worth_m"
+  "/short-turns/:route"         => "min_rounds"
+  "/short-turns/:route/preview" => "min_rounds"
+  else                          => none
 }
 
 pub fn check_query(request: http.Request) {
   query = request.target().cut('?').1 else return
-  unknown = url.parse_query(query).filter(param => not takes_parameter(request.route(), param.name))
+  unknown = url.parse_query(query).filter(param => parameter_of(request.route()) != param.name)
   if unknown.is_empty() { return }
   fail error.with_sentence(
     error.bad_request(code: "unknown_parameter"),

@@ -84,13 +84,14 @@ fn needs_report(
 
   arrival = Arrival { span: last, poles: :down }
   usual_m = usual_ways_out.reserve_at(arrival, proof_only(ordinary.spans)) else return false
-  needed_m = ways_out.reserve_at(arrival, proof_only(wires.spans))
+  is_enough = ways_out.reserve_at(arrival, proof_only(wires.spans)) is some(needed_m)
+    and needed_m <= usual_m
 
   // A bus with just the usual reserve is the first to be stranded.
   spec barely = driving.Leg { span: last, poles: :down, battery_m: usual_m }
   prove safety.can_get_out(ordinary.spans, barely)
-  prove safety.can_get_out(wires.spans, barely) == (needed_m is some(needed) and needed <= usual_m)
-  not (needed_m is some(needed) and needed <= usual_m)
+  prove safety.can_get_out(wires.spans, barely) == is_enough
+  not is_enough
 }
 
 fn report(
