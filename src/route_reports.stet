@@ -84,8 +84,8 @@ fn needs_report(
 
   arrival = Arrival { span: last, poles: :down }
   usual_m = usual_ways_out.reserve_at(arrival, proof_only(ordinary.spans)) else return false
-  is_enough = ways_out.reserve_at(arrival, proof_only(wires.spans)) is some(needed_m)
-    and needed_m <= usual_m
+  is_enough =
+    ways_out.reserve_at(arrival, proof_only(wires.spans)) is some(needed_m) and needed_m <= usual_m
 
   // A bus with just the usual reserve is the first to be stranded.
   spec barely = driving.Leg { span: last, poles: :down, battery_m: usual_m }
